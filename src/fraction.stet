@@ -1,0 +1,135 @@
+// Exact fractions of any size. Depots stand at sums such as 1/2 + 1/4 + 1/6 + … of a load, whose
+// denominators outgrow an Int after a few dozen terms.
+import big { Integer }
+
+// A fraction is kept in lowest terms, so `==` compares values.
+pub type Fraction { pub readonly numerator: Integer, pub readonly denominator: Integer }
+  claim @bottom() > 0
+
+pub spec fn Fraction.top(self) -> Int { @numerator.value() }
+pub spec fn Fraction.bottom(self) -> Int { @denominator.value() }
+
+// Whether this has the same value as `top / bottom`.
+pub spec fn Fraction.equals(self, top: Int, bottom: Int) -> Bool {
+  @top() * bottom == top * @bottom()
+}
+
+pub fn Fraction.new(whole: Int) -> Fraction {
+  claim result.equals(whole, 1)
+
+  Fraction { numerator: Integer.from_int(whole), denominator: Integer.from_int(1) }
+}
+
+// Returns `top / bottom`.
+pub fn ratio(top: Integer, bottom: Integer) -> Fraction {
+  require not bottom.is_zero()
+  claim result.equals(top.value(), bottom.value())
+
+  // The common factor takes the sign of `bottom`, which makes the denominator positive.
+  common = Integer.from_sign_and_magnitude(bottom.negative, top.magnitude.gcd(bottom.magnitude))
+  Fraction { numerator: divide_exactly(top, common), denominator: divide_exactly(bottom, common) }
+}
+
+fn divide_exactly(number: Integer, factor: Integer) -> Integer {
+  claim result.value() * factor.value() == number.value()
+
+  division = number.div_rem_floor(factor) else panic("a factor isn't 0")
+  if not division.remainder.is_zero() { panic("a factor leaves no remainder") }
+  division.quotient
+}
+
+pub fn Fraction.plus(self, other: Fraction) -> Fraction {
+  claim result.equals(@top() * other.bottom() + other.top() * @bottom(), @bottom() * other.bottom())
+
+  top = @numerator.mul(other.denominator).add(other.numerator.mul(@denominator))
+  ratio(top, @denominator.mul(other.denominator))
+}
+
+pub fn Fraction.minus(self, other: Fraction) -> Fraction {
+  claim result.equals(@top() * other.bottom() - other.top() * @bottom(), @bottom() * other.bottom())
+
+  top = @numerator.mul(other.denominator).sub(other.numerator.mul(@denominator))
+  ratio(top, @denominator.mul(other.denominator))
+}
+
+pub fn Fraction.times(self, other: Fraction) -> Fraction {
+  claim result.equals(@top() * other.top(), @bottom() * other.bottom())
+
+  ratio(@numerator.mul(other.numerator), @denominator.mul(other.denominator))
+}
+
+pub fn Fraction.over(self, other: Fraction) -> Fraction {
+  require not other.is_zero()
+  claim result.equals(@top() * other.bottom(), @bottom() * other.top())
+
+  ratio(@numerator.mul(other.denominator), @denominator.mul(other.numerator))
+}
+
+pub fn Fraction.is_zero(self) -> Bool { @numerator.is_zero() }
+pub fn Fraction.is_positive(self) -> Bool { @numerator.sign() > 0 }
+
+pub fn Fraction.is_below(self, other: Fraction) -> Bool {
+  claim result == (@top() * other.bottom() < other.top() * @bottom())
+
+  @numerator.mul(other.denominator).compare(other.numerator.mul(@denominator)) < 0
+}
+
+pub fn Fraction.is_above(self, other: Fraction) -> Bool { other.is_below(self) }
+
+pub fn smaller(a: Fraction, b: Fraction) -> Fraction {
+  if b.is_below(a) { b } else { a }
+}
+
+pub fn larger(a: Fraction, b: Fraction) -> Fraction {
+  if b.is_above(a) { b } else { a }
+}
+
+// Returns how far this is above `other`, or 0 if it isn't.
+pub fn Fraction.excess_over(self, other: Fraction) -> Fraction {
+  if @is_above(other) { @minus(other) } else { Fraction(0) }
+}
+
+pub fn Fraction.round(self, rounding: Round) -> Integer {
+  @numerator.div_rounded(@denominator, rounding) else panic("a denominator isn't 0")
+}
+
+// Reads a number that isn't negative, such as 12, 1.25 or 4/3.
+pub fn parse(text: Str) -> Fraction? {
+  if text.cut('/') is (top, some(bottom)) {
+    divisor = try parse_digits(bottom)
+    return if divisor.is_zero() { none } else { ratio(try parse_digits(top), divisor) }
+  }
+
+  (whole, after_point) = text.cut('.')
+  places = after_point else ""
+  ratio(try parse_digits(whole + places), Integer.from_int(10).pow(places.size))
+}
+
+fn parse_digits(text: Str) -> Integer? {
+  (try big.Nat.parse_decimal(text, max_digits: text.size)).to_integer()
+}
+
+// Shows the number to two decimal places at most, with a ~ in front if that isn't exact.
+pub fn Fraction.rounded_text(self) -> Text {
+  hundredths = @times(Fraction(100))
+  rounded = hundredths.round(:half_up)
+  digits = "{rounded.abs()}".pad_start(3, '0')
+  point = digits.size - 2
+  number = "{digits[..point]}.{digits[point..]}"
+  sign = if rounded.negative { "-" } else { "" }
+  if not hundredths.is_whole() { return "~{sign}{number}" }
+  sign + number.trim_suffix("0").trim_suffix(".0")
+}
+
+// Shows the number as a short decimal if it is one, and otherwise as in 1250/3.
+pub fn Fraction.exact_text(self) -> Text {
+  if @times(Fraction(100)).is_whole() { @rounded_text() } else { "{@numerator}/{@denominator}" }
+}
+
+fn Fraction.is_whole(self) -> Bool { @denominator == Integer.from_int(1) }
+
+pub Fraction is Shown, FromText {
+  misfit = "has to be a number, such as 12, 1.25 or 4/3"
+  fn text(self) -> Text { @exact_text() }
+  fn read(text: Str) -> Fraction? { parse(text) }
+}

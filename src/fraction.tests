@@ -1,0 +1,41 @@
+import ./helpers { number }
+
+test "reads whole numbers, decimals and fractions" {
+  expect parse("12") == Fraction(12)
+  expect parse("1.250") == Fraction(5).over(Fraction(4))
+  expect parse(".5") == parse("3/6")
+  expect parse("0/7") == Fraction(0)
+}
+
+test "refuses anything else" {
+  expect parse(each("", ".", "-1", "+1", "1e3", "1,000", "1.2.3", "1/0", "1/", "1.5/2", "1.-5"))
+    is none
+}
+
+test "a rounded number is marked" {
+  expect number("100").rounded_text() == "100"
+  expect number("0").rounded_text() == "0"
+  expect number("10.50").rounded_text() == "10.5"
+  expect number("0.05").rounded_text() == "0.05"
+  expect number("1250/3").rounded_text() == "~416.67"
+  expect number("0.001").rounded_text() == "~0.00"
+  expect Fraction(-1).over(Fraction(3)).rounded_text() == "~-0.33"
+}
+
+test "exact text reads back" (top: u32, bottom: u16) {
+  value = Fraction(top).over(Fraction(Int(bottom) + 1))
+  expect parse(value.exact_text()) == value
+}
+
+test "equal values are equal fractions" (top: i32, bottom: i32, factor: i32) {
+  if bottom == 0 or factor == 0 { return }
+  expect Fraction(Int(top) * factor).over(Fraction(Int(bottom) * factor))
+    == Fraction(top).over(Fraction(bottom))
+}
+
+test "a long sum stays exact" {
+  var sum = Fraction(0)
+  for n in 1..=100 { sum = sum.plus(Fraction(1).over(Fraction(n))) }
+  expect sum.exact_text()
+    == "14466636279520351160221518043104131447711/2788815009188499086581352357412492142272"
+}
