@@ -1,0 +1,133 @@
+// Reads the text that describes a traverse. README.md has the format.
+import ./fraction { Fraction }
+import ./route { Route }
+import ./traverse { Traverse }
+
+// Something that's wrong with the text. It has no line if the mistake is that a line is missing.
+pub data Mistake { line: Int?, problem: Text }
+
+table Keyword | operands: Str  | count: Int {
+  capacity    | "LITRES"       | 1
+  reserve     | "LITRES"       | 1
+  goal        | "KM"           | 1
+  stretch     | "FROM TO RATE" | 3
+}
+
+// One line, which has as many numbers as its keyword takes.
+type Entry { line: Int, keyword: Keyword, numbers: List<Fraction> }
+
+fn Entry.mistake(self, problem: Str) -> Mistake { Mistake { line: @line, problem } }
+
+pub fn parse(text: Str) -> Traverse {
+  entries = parse_entries(text)
+  capacity = parse_capacity(entries)
+  reserve = parse_reserve(entries, capacity)
+  route = parse_route(entries)
+  Traverse { capacity, reserve, goal_km: parse_km(required(entries, :goal), route), route }
+}
+
+fn parse_entries(text: Str) -> List<Entry> {
+  var entries = List<Entry>()
+  for index, line in text.trim_prefix("\u{feff}").lines() {
+    (content, _comment) = line.cut('#')
+    words = content.words().list()
+    if not words.is_empty() { entries.push(parse_entry(index + 1, words[0], words[1..])) }
+  }
+
+  entries
+}
+
+fn parse_entry(line: Int, name: Str, operands: [Str]) -> Entry {
+  keyword = Keyword.from_name(name) else {
+    names = Keyword.all.map(each => each.name).join(", ")
+    fail Mistake { line, problem: "\"{name}\" isn't one of {names}" }
+  }
+
+  if operands.size != keyword.count {
+    fail Mistake { line, problem: "expected \"{name} {keyword.operands}\"" }
+  }
+
+  var numbers = List<Fraction>()
+  for operand in operands {
+    number = fraction.parse(operand)
+      else fail Mistake { line, problem: "\"{operand}\" isn't a number such as 12, 1.25 or 4/3" }
+
+    numbers.push(number)
+  }
+
+  Entry { line, keyword, numbers }
+}
+
+// Returns the entries that have this keyword, in the order of their first numbers.
+fn in_order(entries: [Entry], keyword: Keyword) -> List<Entry> {
+  var found = entries.filter(entry => entry.keyword == keyword)
+  found.sort_with((a, b) => a.numbers[0].is_below(b.numbers[0]))
+  found
+}
+
+fn at_most_one(entries: [Entry], keyword: Keyword) -> Entry? {
+  var found = entries.filter(entry => entry.keyword == keyword)
+  if found.size > 1 {
+    fail found[1].mistake("the {keyword.name} was already given on line {found[0].line}")
+  }
+
+  found.pop()
+}
+
+fn required(entries: [Entry], keyword: Keyword) -> Entry {
+  at_most_one(entries, keyword) else fail missing(keyword)
+}
+
+fn missing(keyword: Keyword) -> Mistake {
+  Mistake { line: none, problem: "a line \"{keyword.name} {keyword.operands}\" is needed" }
+}
+
+fn parse_capacity(entries: [Entry]) -> Fraction {
+  entry = required(entries, :capacity)
+  if entry.numbers[0].is_zero() { fail entry.mistake("the capacity has to be more than 0") }
+  entry.numbers[0]
+}
+
+fn parse_reserve(entries: [Entry], capacity: Fraction) -> Fraction {
+  entry = at_most_one(entries, :reserve) else return Fraction(0)
+  if not entry.numbers[0].is_below(capacity) {
+    fail entry.mistake("the reserve has to be less than the capacity")
+  }
+
+  entry.numbers[0]
+}
+
+fn parse_route(entries: [Entry]) -> Route {
+  var route = Route()
+  for entry in in_order(entries, :stretch) {
+    (from, to, rate) = (entry.numbers[0], entry.numbers[1], entry.numbers[2])
+    if not to.is_above(from) { fail entry.mistake("the stretch has to end after it begins") }
+    if rate.is_zero() { fail entry.mistake("the burn rate has to be more than 0") }
+    if from.is_below(route.end_km) {
+      fail entry.mistake("the stretch overlaps the one that ends at km {route.end_km}")
+    }
+
+    if from.is_above(route.end_km) {
+      fail entry.mistake("no stretch covers km {route.end_km} to {from}")
+    }
+
+    route.extend(to, rate)
+  }
+
+  if route.end_km.is_zero() { fail missing(:stretch) }
+  route
+}
+
+// Returns an entry's first number, which has to be a point on the route other than the base.
+fn parse_km(entry: Entry, route: Route) -> Fraction {
+  km = entry.numbers[0]
+  if km.is_zero() {
+    fail entry.mistake("the {entry.keyword.name} can't be at the base")
+  }
+
+  if km.is_above(route.end_km) {
+    fail entry.mistake("no stretch covers km {route.end_km} to {km}")
+  }
+
+  km
+}

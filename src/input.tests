@@ -1,0 +1,50 @@
+import ./helpers { number }
+
+const valid = "capacity 100\ngoal 50\nstretch 0 60 2\n"
+
+fn complaint(text: Str) -> Text {
+  _ = parse(text) catch mistake { return "{mistake.line else 0}: {mistake.problem}" }
+  "accepted"
+}
+
+test "lines come in any order, with comments and blank lines" {
+  traverse = parse(
+    "\u{feff}stretch 10 30 1/2\r\n\r\n# a comment\ngoal\t30 # the pole\n"
+      + "  reserve 12.5\nstretch 0 10 2\ncapacity 100"
+  )
+
+  expect traverse.capacity == number("100") and traverse.load() == number("87.5")
+  expect traverse.route.depth_at(traverse.goal_km) == number("30")
+}
+
+test "there's no reserve unless one is stated" { expect parse(valid).reserve.is_zero() }
+
+test "a line that can't be read" {
+  expect complaint(valid + "tank 5") == `4: "tank" isn't one of capacity, reserve, goal, stretch`
+  expect complaint(valid + "stretch 60 70") == `4: expected "stretch FROM TO RATE"`
+  expect complaint(valid + "reserve 5 L") == `4: expected "reserve LITRES"`
+  expect complaint(valid + "reserve -5") == `4: "-5" isn't a number such as 12, 1.25 or 4/3`
+}
+
+test "a line that's missing or repeated" {
+  expect complaint("") == `0: a line "capacity LITRES" is needed`
+  expect complaint("capacity 1\ngoal 1") == `0: a line "stretch FROM TO RATE" is needed`
+  expect complaint("capacity 1\nstretch 0 1 1") == `0: a line "goal KM" is needed`
+  expect complaint(valid + "goal 40") == "4: the goal was already given on line 2"
+}
+
+test "a tractor that couldn't move" {
+  expect complaint(valid.replace("100", "0")) == "1: the capacity has to be more than 0"
+  expect complaint(valid + "reserve 100") == "4: the reserve has to be less than the capacity"
+}
+
+test "the stretches have to cover the way to the goal, once" {
+  expect complaint(valid + "stretch 60 60 1") == "4: the stretch has to end after it begins"
+  expect complaint(valid + "stretch 60 70 0") == "4: the burn rate has to be more than 0"
+  expect complaint(valid + "stretch 59 70 1")
+    == "4: the stretch overlaps the one that ends at km 60"
+  expect complaint(valid + "stretch 61 70 1") == "4: no stretch covers km 60 to 61"
+  expect complaint(valid.replace("stretch 0", "stretch 5")) == "3: no stretch covers km 0 to 5"
+  expect complaint(valid.replace("50", "60.5")) == "2: no stretch covers km 60 to 60.5"
+  expect complaint(valid.replace("50", "0")) == "2: the goal can't be at the base"
+}
