@@ -65,6 +65,10 @@ pub fn Fraction.over(self, other: Fraction) -> Fraction {
   ratio(@numerator.mul(other.denominator), @denominator.mul(other.numerator))
 }
 
+pub fn Fraction.abs(self) -> Fraction {
+  Fraction { numerator: @numerator.abs(), denominator: @denominator }
+}
+
 pub fn Fraction.is_zero(self) -> Bool { @numerator.is_zero() }
 pub fn Fraction.is_positive(self) -> Bool { @numerator.sign() > 0 }
 

@@ -1,0 +1,80 @@
+// Works backward along the route, to find where the depots go.
+//
+// A *leg* joins two depots. The tractor moves all that's needed farther on across one leg before it
+// starts the next. To move n loads it crosses 2n - 1 times, so a leg should have as few loads as
+// will do, and should go back until those loads are full. The leg before it then has one more.
+//
+// Every point here is a depth (see route.stet), and no amount includes the reserve.
+import big
+import ./fraction { Fraction, larger, smaller }
+
+pub data Leg {
+  from: Fraction,
+  to: Fraction,
+  loads: Int,
+  delivers: Fraction,  // What's left of the loads at `to`, once the last has arrived.
+}
+
+pub fn Leg.length(self) -> Fraction { @to.minus(@from).abs() }
+
+// What the leg uses up at its start.
+pub fn Leg.needs(self) -> Fraction { @delivers.plus(@length().times(crossings(@loads))) }
+
+pub fn crossings(loads: Int) -> Fraction { Fraction(2 * loads - 1) }
+
+// What limits a leg.
+pub data Ground { load: Fraction, max_loads: Int }
+
+// The reason that there's no plan.
+pub type Obstacle = too_many_loads
+
+// The fuel that has to be brought to a point.
+pub data Demand {
+  at: Fraction,
+  amount: Fraction,
+  // On its way back the tractor will run dry here, so the legs also have to lay fuel for whatever
+  // they cover below this point.
+  dry_at: Fraction,
+}
+
+// Returns the legs that meet the demand from `start`, with the last one first.
+pub fn Ground.work_back(self, start: Fraction, take demand: Demand) -> List<Leg> {
+  var legs = List<Leg>()
+  while demand.at.is_above(start) {
+    leg = @last_leg(start, demand)
+    demand.at = leg.from
+    demand.amount = leg.needs()
+    legs.push(leg)
+  }
+
+  legs
+}
+
+fn Ground.last_leg(self, start: Fraction, demand: Demand) -> Leg {
+  // The loads have to hold more than the amount, since some of them is burned on the way.
+  loads = @count_loads(demand.amount.over(@load).round(:floor).add_int(1))
+  demand.leg_from(larger(start, @farthest_start(demand, loads)), loads)
+}
+
+fn Ground.count_loads(self, count: big.Integer) -> Int {
+  if count.to_int() is some(loads) and loads <= @max_loads { return loads }
+  fail Obstacle.too_many_loads
+}
+
+// Solves for the start of the leg whose loads are all full. For n loads and a length x, that's
+//
+//     amount + (2n - 1) x + max(0, x - covered) = n × load
+//
+// where `covered` is the part of the way back that needs no fuel laid for it.
+fn Ground.farthest_start(self, demand: Demand, loads: Int) -> Fraction {
+  to_burn = @load.times(Fraction(loads)).minus(demand.amount)
+  covered = demand.at.excess_over(demand.dry_at)
+  if_all_covered = to_burn.over(crossings(loads))
+  if_laying_fuel = to_burn.plus(covered).over(Fraction(2 * loads))
+  demand.at.minus(smaller(if_all_covered, if_laying_fuel))
+}
+
+fn Demand.leg_from(self, from: Fraction, loads: Int) -> Leg {
+  for_way_back = smaller(@dry_at, @at).excess_over(from)
+  Leg { from, to: @at, loads, delivers: @amount.plus(for_way_back) }
+}
