@@ -111,6 +111,7 @@ fn parse_route(entries: [Entry]) -> Route {
       fail entry.mistake("no stretch covers km {route.end_km} to {from}")
     }
 
+    // allow(slow-guard): its only loop is over the digits of two numbers.
     route.extend(to, rate)
   }
 

@@ -1,0 +1,154 @@
+// Keeps the books while the tractor drives, and refuses any trip that would break a rule. It knows
+// nothing of how a plan was found.
+//
+// Amounts are whole numbers of a unit that the caller chooses.
+import big { Integer }
+
+// A place where the tractor may stop. `depth` is the fuel that it takes to get there from the base.
+pub data Site { depth: Integer }
+
+// The position of the base among the sites. There's no end to its fuel.
+pub const base: Size = 0
+
+// One trip: take on fuel, drive to a site, leave fuel there, and perhaps drive back.
+pub data Orders { takes: Integer, to: Size, leaves: Integer, comes_back: Bool }
+
+// What happened on one trip. `sets_out` and `ends` are what was in the tank.
+pub data Record { from: Size, orders: Orders, sets_out: Integer, burns: Integer, ends: Integer }
+
+pub type Breach = negative_amount | over_capacity | into_reserve | not_in_depot
+
+pub type Ledger {
+  pub readonly capacity: Integer,
+  pub readonly reserve: Integer,
+  pub readonly sites: List<Site>,
+  pub readonly stocks: List<Integer>,  // The fuel that lies at each site.
+  pub readonly at: Size,
+  pub readonly tank: Integer,
+  pub readonly drawn: Integer,  // From the base.
+  pub readonly burned: Integer,
+}
+  claim @stocks.size == @sites.size and @at < @sites.size
+
+  // The tractor never carries more than its capacity, or dips into its reserve.
+  claim @reserve.value() <= @tank.value() <= @capacity.value()
+
+  // No depot ever owes fuel.
+  claim every stock in @stocks { stock.value() >= 0 }
+
+  // Fuel drawn equals fuel burned plus fuel remaining.
+  claim @drawn.value() == @burned.value() + @tank.value() + total(@stocks)
+
+pub spec fn total(amounts: [Integer]) -> Int { amounts.sum(amount => amount.value()) }
+
+// What one way between two sites burns.
+pub spec fn Ledger.distance(self, from: Size, to: Size) -> Int {
+  require from < @sites.size, to < @sites.size
+
+  (@sites[to].depth.value() - @sites[from].depth.value()).abs()
+}
+
+// The tractor starts at the base, having drawn its reserve there.
+pub fn Ledger.new(capacity: Integer, reserve: Integer, sites: [Site]) -> Ledger {
+  require sites.size > 0, reserve.compare(capacity) <= 0
+  claim result.capacity == capacity and result.reserve == reserve and result.sites == sites
+  claim result.at == base and result.tank == reserve and result.drawn == reserve
+  claim every stock in result.stocks { stock.value() == 0 }
+
+  zero = Integer.from_int(0)
+  stocks = sites.map(_ => zero)
+  Ledger { capacity, reserve, sites, stocks, at: base, tank: reserve, drawn: reserve, burned: zero }
+}
+
+// If this fails, the trip may be partly done.
+pub fn Ledger.run(edit self, orders: Orders) -> Record {
+  require orders.to < @sites.size
+  spec from = old @at
+  spec takes = orders.takes.value()
+  spec leaves = orders.leaves.value()
+  spec sets_out = (old @tank).value() + takes
+  spec burns = (old self).distance(from, orders.to) * if orders.comes_back { 2 } else { 1 }
+  spec ends = sets_out - burns - leaves
+
+  claim @capacity == old @capacity and @reserve == old @reserve and @sites == old @sites
+
+  // A trip is allowed if it keeps the rules, and only then.
+  claim succeeds
+    == (takes >= 0
+      and leaves >= 0
+      and sets_out <= @capacity.value()
+      and ends >= @reserve.value()
+      and (from == base or takes <= (old @stocks)[from].value()))
+
+  // The record and the books say what happened.
+  claim if succeeds {
+    result.from == from
+      and result.orders == orders
+      and result.sets_out.value() == sets_out
+      and result.burns.value() == burns
+      and result.ends.value() == ends
+  }
+
+  claim if succeeds {
+    @at == (if orders.comes_back { from } else { orders.to })
+      and @tank.value() == ends
+      and @burned.value() == (old @burned).value() + burns
+      and @drawn.value() == (old @drawn).value() + (if from == base { takes } else { 0 })
+  }
+
+  // A depot holds what was left there, less what was taken.
+  claim if succeeds {
+    every site in 0..@sites.size {
+      @stocks[site].value()
+        == (old @stocks)[site].value()
+          + (if site == orders.to { leaves } else { 0 })
+          - (if site == from and from != base { takes } else { 0 })
+    }
+  }
+
+  start = @at
+  burned_before = @burned
+  @take_on(orders.takes)
+  loaded = @tank
+  @drive(orders.to)
+  @leave(orders.leaves)
+  if orders.comes_back { @drive(start) }
+  Record { from: start, orders, sets_out: loaded, burns: @burned.sub(burned_before), ends: @tank }
+}
+
+fn Ledger.take_on(edit self, amount: Integer) {
+  if is_negative(amount) { fail Breach.negative_amount }
+  tank = @tank.add(amount)
+  if tank.compare(@capacity) > 0 { fail Breach.over_capacity }
+  if @at == base {
+    @drawn = @drawn.add(amount)
+  } else {
+    if amount.compare(@stocks[@at]) > 0 { fail Breach.not_in_depot }
+    @stocks[@at] = @stocks[@at].sub(amount)
+  }
+
+  @tank = tank
+}
+
+fn Ledger.drive(edit self, to: Size) {
+  require to < @sites.size
+
+  burn = @sites[to].depth.sub(@sites[@at].depth).abs()
+  @tank = @tank_without(burn)
+  @burned = @burned.add(burn)
+  @at = to
+}
+
+fn Ledger.leave(edit self, amount: Integer) {
+  if is_negative(amount) { fail Breach.negative_amount }
+  @tank = @tank_without(amount)
+  @stocks[@at] = @stocks[@at].add(amount)
+}
+
+fn Ledger.tank_without(self, amount: Integer) -> Integer {
+  rest = @tank.sub(amount)
+  if rest.compare(@reserve) < 0 { fail Breach.into_reserve }
+  rest
+}
+
+fn is_negative(amount: Integer) -> Bool { amount.compare(Integer.from_int(0)) < 0 }

@@ -1,0 +1,46 @@
+fn units(count: Int) -> Integer { Integer.from_int(count) }
+
+// The tractor holds 100, of which 10 is its reserve. Sites 1 and 2 are 20 and 50 from the base.
+fn new_ledger() -> Ledger {
+  Ledger(units(100), units(10), [0, 20, 50].map(depth => Site { depth: units(depth) }))
+}
+
+fn shuttle(takes: Int, to: Size, leaves: Int) -> Orders {
+  Orders { takes: units(takes), to, leaves: units(leaves), comes_back: true }
+}
+
+fn one_way(takes: Int, to: Size) -> Orders { Orders { ..shuttle(takes, to, 0), comes_back: false } }
+
+test "a depot carries the tractor farther, and the books balance" {
+  var ledger = new_ledger()
+  record = ledger.run(shuttle(90, 1, 50))
+  expect (record.sets_out, record.burns, record.ends) == (units(100), units(40), units(10))
+
+  for orders in [one_way(90, 1), shuttle(0, 2, 0), one_way(10, base)] { _ = ledger.run(orders) }
+  expect (ledger.drawn, ledger.burned, ledger.tank) == (units(190), units(140), units(10))
+  expect ledger.stocks == [units(0), units(40), units(0)]
+}
+
+test "one unit too many or too few is refused" {
+  var ledger = new_ledger()
+  (orders, breach) = each(
+    (one_way(91, 1), Breach.over_capacity),
+    (one_way(19, 1), Breach.into_reserve),
+    (shuttle(90, 1, 51), Breach.into_reserve),
+    (shuttle(90, 1, -1), Breach.negative_amount),
+  )
+
+  _ = ledger.run(orders) catch refused {
+    expect refused == breach
+    return
+  }
+
+  expect false
+}
+
+test "fuel can't be taken before it's left" {
+  var ledger = new_ledger()
+  _ = ledger.run(shuttle(45, 1, 5))
+  _ = ledger.run(one_way(60, 1))
+  expect ledger.run(one_way(6, base)) fails Breach.not_in_depot
+}
