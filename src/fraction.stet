@@ -97,6 +97,23 @@ pub fn Fraction.round(self, rounding: Round) -> Integer {
   @numerator.div_rounded(@denominator, rounding) else panic("a denominator isn't 0")
 }
 
+// Returns the least number that all the denominators go into.
+pub fn common_denominator(fractions: [Fraction]) -> Integer {
+  var common = Integer.from_int(1)
+  for each in fractions {
+    common = common.mul(ratio(common, each.denominator).denominator)
+  }
+
+  common
+}
+
+// Returns this number times `scale`, which has to be a multiple of its denominator.
+pub fn Fraction.scaled(self, scale: Integer) -> Integer {
+  claim @equals(result.value(), scale.value())
+
+  @numerator.mul(divide_exactly(scale, @denominator))
+}
+
 // Reads a number that isn't negative, such as 12, 1.25 or 4/3.
 pub fn parse(text: Str) -> Fraction? {
   if text.cut('/') is (top, some(bottom)) {

@@ -12,7 +12,7 @@ pub fn schedule(legs: [Leg], load: Fraction) -> List<Trip> {
   for index, leg in legs {
     shuttles = leg.loads - 1
     leaves = load.minus(leg.length().times(Fraction(2)))
-    shuttle = Trip { takes: load, to: leg.to, leaves, comes_back: true }
+    shuttle = Trip { takes: copy load, to: leg.to, leaves, comes_back: true }
     if shuttles > 0 {
       trips.push(Trip { ..shuttle, takes: load.minus(in_tank) })
       in_tank = Fraction(0)
