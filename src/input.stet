@@ -6,6 +6,10 @@ import ./traverse { Traverse }
 // Something that's wrong with the text. It has no line if the mistake is that a line is missing.
 pub data Mistake { line: Int?, problem: Text }
 
+pub fn Mistake.message(self) -> Text {
+  if @line is some(line) { "line {line}: {@problem}" } else { @problem }
+}
+
 table Keyword | operands: Str  | count: Int {
   capacity    | "LITRES"       | 1
   reserve     | "LITRES"       | 1

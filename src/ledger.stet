@@ -60,6 +60,21 @@ pub fn Ledger.new(capacity: Integer, reserve: Integer, sites: [Site]) -> Ledger 
   Ledger { capacity, reserve, sites, stocks, at: base, tank: reserve, drawn: reserve, burned: zero }
 }
 
+// The fuel that lies at all the sites.
+pub fn Ledger.on_the_ice(self) -> Integer {
+  claim result.value() == total(@stocks)
+
+  add_up(@stocks)
+}
+
+fn add_up(amounts: [Integer]) -> Integer {
+  claim result.value() == total(amounts)
+
+  var sum = Integer.from_int(0)
+  for amount in amounts { sum = sum.add(amount) }
+  sum
+}
+
 // If this fails, the trip may be partly done.
 pub fn Ledger.run(edit self, orders: Orders) -> Record {
   require orders.to < @sites.size

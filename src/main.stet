@@ -1,1 +1,52 @@
-fn main() {}
+import cli
+import io
+import system
+import ./input
+import ./legs { Obstacle }
+import ./planner
+import ./report { Notation }
+
+// Plans the fuel depots and shuttle trips that get a tractor to a goal and home again.
+//
+// FILE describes the traverse, in km and litres, with a line for each fact:
+//   capacity LITRES       the most that the tractor can carry
+//   reserve LITRES        the part of that which it may never use (optional)
+//   goal KM               how far it has to get from the base
+//   stretch FROM TO RATE  the litres that it burns in each km there (one or more)
+data Options {
+  file: cli.FileOrDash,     // the traverse, or - for standard input
+  exact: Bool,              // print exact fractions, and don't round
+  max_loads: Loads = 1000,  // give up if more loads than this have to cross one leg
+}
+
+Options is cli.Cli { file as "FILE", max_loads as "--max-loads N" }
+
+type Loads = u32 where it >= 1
+
+table Failure | exit_code: u8 {
+  no_plan     | 1
+  bad_input   | 2
+}
+
+fn main() -> u8 {
+  options = cli.read<Options>("depots") catch e { return cli.report(e) }
+  text = read_text(options.file.path()) catch e { return stop(:bad_input, "{e}") }
+  traverse = input.parse(text) catch mistake { return stop(:bad_input, mistake.message()) }
+  notation: Notation = if options.exact { :exact } else { :rounded }
+  plan = planner.best_plan(traverse, options.max_loads) catch Obstacle(_) {
+    return stop(
+      :no_plan,
+      "no plan has at most {options.max_loads} loads on each leg. --max-loads allows more",
+    )
+  }
+
+  Console.print(report.describe(traverse, plan, notation).trim_end())
+  0
+}
+
+// Bytes that aren't UTF-8 do no harm in a comment, and anywhere else the parser refuses them.
+fn read_text(path: Path?) -> Text { io.reader_or_stdin(path).read_all().utf8_lossy() }
+
+fn stop(failure: Failure, message: Str) -> u8 {
+  io.report(failure.exit_code, "depots: {system.unquoted_line(message)}")
+}

@@ -1,0 +1,61 @@
+// These tests run the real main on a simulated machine.
+import server/scenarios { CommandResult, run_command }
+
+const two_stretches = "capacity 130\nreserve 10\ngoal 170\nstretch 0 50 0.6\nstretch 50 170 0.55\n"
+
+fn with_tool(scene: fn()) {
+  scenarios.run(main, autostart: false, files: [("route", two_stretches)], scene)
+}
+
+fn refusal(exit_code: u8, message: Str) -> CommandResult {
+  CommandResult { exit_code, stderr: "depots: {message}\n" }
+}
+
+test "prints the depots, the trips and the fuel" with scenarios {
+  with_tool(() => {
+    expect run_command("route").stdout == """
+      To km 170 and home takes 286 L from the base, in 9 trips.
+
+      Place        km  Shuttles to it  Left there
+      base          0               0           0
+      depot 1      10               2         216
+      depot 2  ~60.91               1          60
+      goal        170               0           0
+
+      First put the reserve of 10 L in the tank.
+      Trip  Drive                        Take  Set out with  Burn  Leave  End with
+      1-2   base to depot 1 and back      120           130    12    108        10
+      3     base to depot 1                36            46     6      0        40
+      4     depot 1 to depot 2 and back    90           130    60     60        10
+      5     depot 1 to depot 2            120           130    30      0       100
+      6     depot 2 to goal                30           130    60      0        70
+      7     goal to depot 2                 0            70    60      0        10
+      8     depot 2 to depot 1             30            40    30      0        10
+      9     depot 1 to base                 6            16     6      0        10
+
+      Fuel                     L
+      Drawn from the base    286
+      Burned                 276
+      Remaining in the tank   10
+      Remaining on the ice     0
+
+      """
+  })
+}
+
+test "prints exact fractions if asked, and reads standard input" with scenarios {
+  with_tool(() => {
+    expect run_command("--exact -", input: two_stretches).stdout.contains("depot 2  670/11")
+  })
+}
+
+test "says why it printed no plan" with scenarios {
+  with_tool(() => {
+    expect run_command("nowhere") == refusal(2, `"nowhere": no such file or folder`)
+    expect run_command("-", input: "\ngoal") == refusal(2, `line 2: expected "goal KM"`)
+    expect run_command("route --max-loads 0").exit_code == 2
+    expect run_command("route --max-loads 3").exit_code == 0
+    expect run_command("route --max-loads 2")
+      == refusal(1, "no plan has at most 2 loads on each leg. --max-loads allows more")
+  })
+}

@@ -1,0 +1,122 @@
+// Words a plan for the quartermaster.
+import big { Integer }
+import unicode { Align }
+import ./fraction { Fraction }
+import ./ledger { base }
+import ./plan { Plan, Run }
+import ./traverse { Traverse }
+
+pub type Notation = rounded | exact
+
+pub fn Notation.show(self, number: Fraction) -> Text {
+  match self {
+    :rounded => number.rounded_text()
+    :exact => number.exact_text()
+  }
+}
+
+// A site in the plan's books, and the work that was done there.
+type Place { name: Text, km: Fraction, shuttles: Int = 0, laid: Integer = Integer.from_int(0) }
+
+type Report { plan: read Plan, places: List<Place>, notation: Notation }
+
+pub fn describe(traverse: Traverse, plan: Plan, notation: Notation) -> Text {
+  report = Report { plan, places: places(traverse, plan), notation }
+  [report.summary(traverse), report.place_table(), report.trip_table(), report.account()].join("\n")
+}
+
+fn places(traverse: Traverse, plan: Plan) -> List<Place> {
+  var all = List<Place>(), depots = 0
+  for index, site in plan.books.sites {
+    km = traverse.route.km_at(plan.litres(site.depth))
+    if index == base {
+      all.push(Place { name: "base", km })
+    } else if km == traverse.goal_km {
+      all.push(Place { name: "goal", km })
+    } else {
+      depots += 1
+      all.push(Place { name: "depot {depots}", km })
+    }
+  }
+
+  for run in plan.runs {
+    orders = run.record.orders
+    edit place = all[orders.to]
+    if orders.comes_back { place.shuttles += run.times }
+    place.laid = place.laid.add(orders.leaves.mul_int(run.times))
+  }
+
+  all
+}
+
+fn Report.litres(self, units: Integer) -> Text { @notation.show(@plan.litres(units)) }
+
+fn Report.summary(self, traverse: Traverse) -> Text {
+  trips = @plan.runs.sum(run => run.times).with_noun("trip", "trips")
+  goal = @notation.show(traverse.goal_km)
+  "To km {goal} and home takes {@litres(@plan.books.drawn)} L from the base, in {trips}.\n"
+}
+
+fn Report.place_table(self) -> Text {
+  var rows: List<List<Text>> = [["Place", "km", "Shuttles to it", "Left there"]]
+  for place in @places {
+    rows.push([place.name, @notation.show(place.km), "{place.shuttles}", @litres(place.laid)])
+  }
+
+  format_table(rows, text_columns: 1)
+}
+
+fn Report.trip_table(self) -> Text {
+  var rows: List<List<Text>> = [
+    ["Trip", "Drive", "Take", "Set out with", "Burn", "Leave", "End with"],
+  ]
+  var done = 0
+  for run in @plan.runs {
+    trips = if run.times == 1 { "{done + 1}" } else { "{done + 1}-{done + run.times}" }
+    rows.push([trips] + @trip_cells(run))
+    done += run.times
+  }
+
+  reserve = @plan.books.reserve
+  start = if reserve.is_zero() {
+    ""
+  } else {
+    "First put the reserve of {@litres(reserve)} L in the tank.\n"
+  }
+
+  start + format_table(rows, text_columns: 2)
+}
+
+fn Report.trip_cells(self, run: Run) -> List<Text> {
+  record = run.record
+  orders = record.orders
+  way_back = if orders.comes_back { " and back" } else { "" }
+  [
+    "{@places[record.from].name} to {@places[orders.to].name}{way_back}",
+    @litres(orders.takes),
+    @litres(record.sets_out),
+    @litres(record.burns),
+    @litres(orders.leaves),
+    @litres(record.ends),
+  ]
+}
+
+fn Report.account(self) -> Text {
+  books = @plan.books
+  rows: List<List<Text>> = [
+    ["Fuel", "L"],
+    ["Drawn from the base", @litres(books.drawn)],
+    ["Burned", @litres(books.burned)],
+    ["Remaining in the tank", @litres(books.tank)],
+    ["Remaining on the ice", @litres(books.on_the_ice())],
+  ]
+
+  format_table(rows, text_columns: 1)
+}
+
+// The columns after the text hold numbers, and line up on the right.
+fn format_table(rows: [List<Text>], text_columns: Int) -> Text {
+  alignments =
+    List.filled_by(rows[0].size, at => if at < text_columns { Align.left } else { Align.right })
+  unicode.format_table(rows, alignments)
+}
