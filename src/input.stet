@@ -2,6 +2,7 @@
 import ./fraction { Fraction }
 import ./route { Route }
 import ./traverse { Traverse }
+import ./zones { Zone, Zones }
 
 // Something that's wrong with the text. It has no line if the mistake is that a line is missing.
 pub data Mistake { line: Int?, problem: Text }
@@ -15,6 +16,7 @@ table Keyword | operands: Str  | count: Int {
   reserve     | "LITRES"       | 1
   goal        | "KM"           | 1
   stretch     | "FROM TO RATE" | 3
+  forbid      | "FROM TO"      | 2
 }
 
 // One line, which has as many numbers as its keyword takes.
@@ -27,7 +29,8 @@ pub fn parse(text: Str) -> Traverse {
   capacity = parse_capacity(entries)
   reserve = parse_reserve(entries, capacity)
   route = parse_route(entries)
-  Traverse { capacity, reserve, goal_km: parse_km(required(entries, :goal), route), route }
+  goal_km = parse_km(required(entries, :goal), route)
+  Traverse { capacity, reserve, goal_km, route, forbidden: parse_zones(entries) }
 }
 
 fn parse_entries(text: Str) -> List<Entry> {
@@ -121,6 +124,17 @@ fn parse_route(entries: [Entry]) -> Route {
 
   if route.end_km.is_zero() { fail missing(:stretch) }
   route
+}
+
+fn parse_zones(entries: [Entry]) -> Zones {
+  var forbidden = Zones {}
+  for entry in in_order(entries, :forbid) {
+    zone = Zone { from: entry.numbers[0], to: entry.numbers[1] }
+    if not zone.to.is_above(zone.from) { fail entry.mistake("the zone has to end after it begins") }
+    forbidden.add(zone)
+  }
+
+  forbidden
 }
 
 // Returns an entry's first number, which has to be a point on the route other than the base.

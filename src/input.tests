@@ -20,7 +20,8 @@ test "lines come in any order, with comments and blank lines" {
 test "there's no reserve unless one is stated" { expect parse(valid).reserve.is_zero() }
 
 test "a line that can't be read" {
-  expect complaint(valid + "tank 5") == `4: "tank" isn't one of capacity, reserve, goal, stretch`
+  expect complaint(valid + "tank 5")
+    == `4: "tank" isn't one of capacity, reserve, goal, stretch, forbid`
   expect complaint(valid + "stretch 60 70") == `4: expected "stretch FROM TO RATE"`
   expect complaint(valid + "reserve 5 L") == `4: expected "reserve LITRES"`
   expect complaint(valid + "reserve -5") == `4: "-5" isn't a number such as 12, 1.25 or 4/3`
@@ -47,4 +48,10 @@ test "the stretches have to cover the way to the goal, once" {
   expect complaint(valid.replace("stretch 0", "stretch 5")) == "3: no stretch covers km 0 to 5"
   expect complaint(valid.replace("50", "60.5")) == "2: no stretch covers km 60 to 60.5"
   expect complaint(valid.replace("50", "0")) == "2: the goal can't be at the base"
+}
+
+test "zones that touch are joined, and one can't be empty" {
+  forbidden = parse(valid + "forbid 20 30\nforbid 40 99\nforbid 10 20").forbidden
+  expect forbidden.all.map(zone => "{zone.from}-{zone.to}") == ["10-30", "40-99"]
+  expect complaint(valid + "forbid 20 20") == "4: the zone has to end after it begins"
 }

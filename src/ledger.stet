@@ -5,7 +5,7 @@
 import big { Integer }
 
 // A place where the tractor may stop. `depth` is the fuel that it takes to get there from the base.
-pub data Site { depth: Integer }
+pub data Site { depth: Integer, allows_depot: Bool }
 
 // The position of the base among the sites. There's no end to its fuel.
 pub const base: Size = 0
@@ -16,7 +16,7 @@ pub data Orders { takes: Integer, to: Size, leaves: Integer, comes_back: Bool }
 // What happened on one trip. `sets_out` and `ends` are what was in the tank.
 pub data Record { from: Size, orders: Orders, sets_out: Integer, burns: Integer, ends: Integer }
 
-pub type Breach = negative_amount | over_capacity | into_reserve | not_in_depot
+pub type Breach = negative_amount | over_capacity | into_reserve | not_in_depot | forbidden_depot
 
 pub type Ledger {
   pub readonly capacity: Integer,
@@ -91,6 +91,7 @@ pub fn Ledger.run(edit self, orders: Orders) -> Record {
   claim succeeds
     == (takes >= 0
       and leaves >= 0
+      and (leaves == 0 or @sites[orders.to].allows_depot)
       and sets_out <= @capacity.value()
       and ends >= @reserve.value()
       and (from == base or takes <= (old @stocks)[from].value()))
@@ -156,6 +157,7 @@ fn Ledger.drive(edit self, to: Size) {
 
 fn Ledger.leave(edit self, amount: Integer) {
   if is_negative(amount) { fail Breach.negative_amount }
+  if not amount.is_zero() and not @sites[@at].allows_depot { fail Breach.forbidden_depot }
   @tank = @tank_without(amount)
   @stocks[@at] = @stocks[@at].add(amount)
 }

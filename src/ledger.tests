@@ -1,8 +1,13 @@
 fn units(count: Int) -> Integer { Integer.from_int(count) }
 
-// The tractor holds 100, of which 10 is its reserve. Sites 1 and 2 are 20 and 50 from the base.
+// The tractor holds 100, of which 10 is its reserve. Sites 1 and 2 are 20 and 50 from the base,
+// and site 2 allows no depot.
 fn new_ledger() -> Ledger {
-  Ledger(units(100), units(10), [0, 20, 50].map(depth => Site { depth: units(depth) }))
+  Ledger(
+    units(100),
+    units(10),
+    [0, 20, 50].map(depth => Site { depth: units(depth), allows_depot: depth != 50 }),
+  )
 }
 
 fn shuttle(takes: Int, to: Size, leaves: Int) -> Orders {
@@ -27,6 +32,7 @@ test "one unit too many or too few is refused" {
     (one_way(91, 1), Breach.over_capacity),
     (one_way(19, 1), Breach.into_reserve),
     (shuttle(90, 1, 51), Breach.into_reserve),
+    (Orders { ..one_way(90, 2), leaves: units(1) }, Breach.forbidden_depot),
     (shuttle(90, 1, -1), Breach.negative_amount),
   )
 

@@ -6,7 +6,8 @@
 //
 // Every point here is a depth (see route.stet), and no amount includes the reserve.
 import big
-import ./fraction { Fraction, larger, smaller }
+import ./fraction { Fraction, smaller }
+import ./zones { Zone, Zones }
 
 pub data Leg {
   from: Fraction,
@@ -22,11 +23,18 @@ pub fn Leg.needs(self) -> Fraction { @delivers.plus(@length().times(crossings(@l
 
 pub fn crossings(loads: Int) -> Fraction { Fraction(2 * loads - 1) }
 
+// What a full load leaves at the far end of a leg, if the tractor has to come back.
+pub fn shuttle_gain(load: Fraction, length: Fraction) -> Fraction {
+  load.minus(length.times(Fraction(2)))
+}
+
 // What limits a leg.
-pub data Ground { load: Fraction, max_loads: Int }
+pub data Ground { load: Fraction, max_loads: Int, zones: Zones }
 
 // The reason that there's no plan.
-pub type Obstacle = too_many_loads
+pub type Obstacle =
+  | too_many_loads
+  | too_wide(Zone)  // A zone, or the part of one that has to be crossed.
 
 // The fuel that has to be brought to a point.
 pub data Demand {
@@ -53,7 +61,26 @@ pub fn Ground.work_back(self, start: Fraction, take demand: Demand) -> List<Leg>
 fn Ground.last_leg(self, start: Fraction, demand: Demand) -> Leg {
   // The loads have to hold more than the amount, since some of them is burned on the way.
   loads = @count_loads(demand.amount.over(@load).round(:floor).add_int(1))
-  demand.leg_from(larger(start, @farthest_start(demand, loads)), loads)
+  @longest_leg(start, demand, loads)
+}
+
+fn Ground.longest_leg(self, start: Fraction, demand: Demand, loads: Int) -> Leg {
+  from = @farthest_start(demand, loads)
+  if not from.is_above(start) { return demand.leg_from(start, loads) }
+  zone = @zones.around(from) else return demand.leg_from(from, loads)
+
+  // The depot can't go there. Keep to these few loads as far back as the zone's edge, and from
+  // there use as many as it takes to cross the whole zone.
+  if zone.to.is_below(demand.at) { return demand.leg_from(zone.to, loads) }
+  @longest_leg(start, demand, @loads_across(zone, demand))
+}
+
+// Solves `delivers + (2n - 1) × width <= n × load` for the least n, given that 1 is too few.
+fn Ground.loads_across(self, zone: Zone, demand: Demand) -> Int {
+  leg = demand.leg_from(zone.from, 1)
+  gain = shuttle_gain(@load, leg.length())
+  if not gain.is_positive() { fail Obstacle.too_wide(Zone { from: leg.from, to: leg.to }) }
+  @count_loads(leg.delivers.minus(leg.length()).over(gain).round(:ceiling))
 }
 
 fn Ground.count_loads(self, count: big.Integer) -> Int {

@@ -2,7 +2,6 @@ import cli
 import io
 import system
 import ./input
-import ./legs { Obstacle }
 import ./planner
 import ./report { Notation }
 
@@ -13,6 +12,7 @@ import ./report { Notation }
 //   reserve LITRES        the part of that which it may never use (optional)
 //   goal KM               how far it has to get from the base
 //   stretch FROM TO RATE  the litres that it burns in each km there (one or more)
+//   forbid FROM TO        no depots may be laid between those points (any number)
 data Options {
   file: cli.FileOrDash,     // the traverse, or - for standard input
   exact: Bool,              // print exact fractions, and don't round
@@ -33,11 +33,8 @@ fn main() -> u8 {
   text = read_text(options.file.path()) catch e { return stop(:bad_input, "{e}") }
   traverse = input.parse(text) catch mistake { return stop(:bad_input, mistake.message()) }
   notation: Notation = if options.exact { :exact } else { :rounded }
-  plan = planner.best_plan(traverse, options.max_loads) catch Obstacle(_) {
-    return stop(
-      :no_plan,
-      "no plan has at most {options.max_loads} loads on each leg. --max-loads allows more",
-    )
+  plan = planner.best_plan(traverse, options.max_loads) catch obstacle {
+    return stop(:no_plan, report.explain(obstacle, traverse, options.max_loads, notation))
   }
 
   Console.print(report.describe(traverse, plan, notation).trim_end())

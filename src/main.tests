@@ -59,3 +59,13 @@ test "says why it printed no plan" with scenarios {
       == refusal(1, "no plan has at most 2 loads on each leg. --max-loads allows more")
   })
 }
+
+test "names a zone that's too wide to cross" with scenarios {
+  with_tool(() => {
+    expect run_command("-", input: two_stretches + "forbid 10 120") == refusal(
+      1,
+      "no plan gets across km 10 to 120 and home. Depots are forbidden there, and each way burns "
+        + "62.5 L of a load of 120 L",
+    )
+  })
+}

@@ -31,7 +31,11 @@ pub fn drive(traverse: Traverse, trips: [Trip]) -> Plan {
 
   depths = site_depths(trips)
   scale = common_scale(traverse, trips)
-  sites = depths.map(depth => Site { depth: depth.scaled(scale) })
+  sites = depths.map(depth => Site {
+    depth: depth.scaled(scale),
+    allows_depot: traverse.forbidden.around(traverse.route.km_at(depth)) is none,
+  })
+
   var books = Ledger(traverse.capacity.scaled(scale), traverse.reserve.scaled(scale), sites)
   var runs = List<Run>()
   for trip in trips {

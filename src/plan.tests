@@ -31,3 +31,12 @@ test "trips that break a rule aren't a plan" {
   expect drive(traverse, [one_way("39.999", "20"), one_way("0", "0")]) fails Breach.into_reserve
   expect drive(traverse, [one_way("100.17", "20"), one_way("0", "0")]) fails Breach.over_capacity
 }
+
+test "fuel may be left at the edge of a zone, but not inside it" {
+  traverse = input.parse(short_way + "forbid 10 15")
+  expect drive(traverse, [one_way("90", "20", leaves: "1"), one_way("0", "0")]) succeeds
+  expect drive(traverse, [
+    one_way("90", "21", leaves: "1"),
+    one_way("0", "0"),
+  ]) fails Breach.forbidden_depot
+}

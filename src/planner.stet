@@ -4,6 +4,7 @@ import ./plan { Plan }
 import ./solver { Problem }
 import ./traverse { Traverse }
 import ./trips
+import ./zones { Zone, Zones }
 
 // Fails with a `legs.Obstacle` if there's no plan.
 pub fn best_plan(traverse: Traverse, max_loads: Int) -> Plan {
@@ -13,6 +14,12 @@ pub fn best_plan(traverse: Traverse, max_loads: Int) -> Plan {
 }
 
 fn in_depths(traverse: Traverse, max_loads: Int) -> Problem {
-  ground = Ground { load: traverse.load(), max_loads }
-  Problem { ground, goal: traverse.route.depth_at(traverse.goal_km) }
+  route = traverse.route
+  all = traverse.forbidden.all.map(zone => Zone {
+    from: route.depth_at(zone.from),
+    to: route.depth_at(zone.to),
+  })
+
+  ground = Ground { load: traverse.load(), max_loads, zones: Zones { all } }
+  Problem { ground, goal: route.depth_at(traverse.goal_km) }
 }

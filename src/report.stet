@@ -3,6 +3,7 @@ import big { Integer }
 import unicode { Align }
 import ./fraction { Fraction }
 import ./ledger { base }
+import ./legs { Obstacle }
 import ./plan { Plan, Run }
 import ./traverse { Traverse }
 
@@ -119,4 +120,17 @@ fn format_table(rows: [List<Text>], text_columns: Int) -> Text {
   alignments =
     List.filled_by(rows[0].size, at => if at < text_columns { Align.left } else { Align.right })
   unicode.format_table(rows, alignments)
+}
+
+pub fn explain(obstacle: Obstacle, traverse: Traverse, max_loads: Int, notation: Notation) -> Text {
+  match obstacle {
+    :too_many_loads => "no plan has at most {max_loads} loads on each leg. --max-loads allows more"
+    :too_wide(zone) => {
+      from = notation.show(traverse.route.km_at(zone.from))
+      to = notation.show(traverse.route.km_at(zone.to))
+      burn = notation.show(zone.to.minus(zone.from))
+      "no plan gets across km {from} to {to} and home. Depots are forbidden there, and each way "
+        + "burns {burn} L of a load of {notation.show(traverse.load())} L"
+    }
+  }
 }

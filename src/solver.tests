@@ -1,8 +1,10 @@
 import ./helpers { number }
 import ./legs { Obstacle }
+import ./search { World }
+import ./zones { Zone, Zones }
 
 fn open_ground(load: Int, goal: Fraction) -> Problem {
-  Problem { ground: Ground { load: Fraction(load), max_loads: 100 }, goal }
+  Problem { ground: Ground { load: Fraction(load), max_loads: 100, zones: Zones {} }, goal }
 }
 
 // Shows each leg's end, and its number of loads.
@@ -30,4 +32,61 @@ test "n loads reach 1/2 + 1/4 + … + 1/2n of a load" {
   }
 
   expect solve(open_ground(1, reach.plus(number("1/1000000")))) fails Obstacle.too_many_loads
+}
+
+fn zone(from: Int, to: Int) -> Zone { Zone { from: Fraction(from), to: Fraction(to) } }
+
+fn with_zone(goal: Int, from: Int, to: Int) -> Problem {
+  var problem = open_ground(120, Fraction(goal))
+  problem.ground.zones.add(zone(from, to))
+  problem
+}
+
+test "a zone that no depot falls in costs nothing" {
+  expect solve(with_zone(115, 25, 55)) == solve(open_ground(120, number("115")))
+}
+
+test "a depot that would fall in a zone moves to its far edge" {
+  solution = solve(with_zone(115, 15, 30))
+  expect outline(solution.outward) == "20/3x4 30x3 55x2 115x1"
+  expect solution.cost() == number("1240/3")
+}
+
+test "a zone can be crossed until a shuttle would burn its whole load" {
+  expect outline(solve(with_zone(100, 0, 59)).outward) == "59x41 100x1"
+  expect solve(with_zone(100, 0, 60)) fails Obstacle.too_wide(_)
+}
+
+test "a goal may be in a zone, up to half a load from its edge" {
+  expect outline(solve(with_zone(70, 10, 500)).outward) == "10x2 70x1"
+  expect solve(with_zone(71, 10, 500)) fails Obstacle.too_wide(_)
+}
+
+// Forbids depots everywhere but at the world's sites.
+fn as_problem(world: World) -> Problem {
+  var problem = open_ground(world.load, Fraction(world.depths[world.goal]))
+  for site in 1..world.depths.size {
+    problem.ground.zones.all.push(zone(world.depths[site - 1], world.depths[site]))
+  }
+
+  problem
+}
+
+// Expects the solver's cost to be the least that the search can manage with. The search is too slow
+// to go past `max_budget`.
+fn compare_with_search(world: World, max_budget: Int) {
+  var least = max_budget + 1
+  if (some(solve(as_problem(world)).cost()) catch _ { none }) is some(cost) {
+    whole = cost.round(:floor).to_int() else panic("it's small")
+    expect cost == Fraction(whole)
+    least = min(least, whole)
+  }
+
+  expect not world.can_be_done(least - 1)
+  if least <= max_budget { expect world.can_be_done(least) }
+}
+
+test "no way of driving does better, in every small world" {
+  (a, b, c) = (each(1..=3), each(1..=3), each(1..=3))
+  compare_with_search(World { load: each(3..=8), depths: [0, a, a + b, a + b + c], goal: 3 }, 32)
 }

@@ -1,8 +1,15 @@
 // What the quartermaster gives us. Amounts are in litres, and places in km from the base.
 import ./fraction { Fraction }
 import ./route { Route }
+import ./zones { Zones }
 
-pub data Traverse { capacity: Fraction, reserve: Fraction, goal_km: Fraction, route: Route }
+pub data Traverse {
+  capacity: Fraction,
+  reserve: Fraction,
+  goal_km: Fraction,
+  route: Route,
+  forbidden: Zones,
+}
 
 // A full load: the most that the tractor can burn or hand over before it has to take on more.
 pub fn Traverse.load(self) -> Fraction { @capacity.minus(@reserve) }

@@ -1,6 +1,6 @@
 // Turns legs into trips.
 import ./fraction { Fraction }
-import ./legs { Leg }
+import ./legs { Leg, shuttle_gain }
 
 // A trip begins where the one before it ended. `to` is a depth.
 pub data Trip { takes: Fraction, to: Fraction, leaves: Fraction, comes_back: Bool, times: Int = 1 }
@@ -11,7 +11,7 @@ pub fn schedule(legs: [Leg], load: Fraction) -> List<Trip> {
   var trips = List<Trip>(), in_tank = Fraction(0)
   for index, leg in legs {
     shuttles = leg.loads - 1
-    leaves = load.minus(leg.length().times(Fraction(2)))
+    leaves = shuttle_gain(load, leg.length())
     shuttle = Trip { takes: copy load, to: leg.to, leaves, comes_back: true }
     if shuttles > 0 {
       trips.push(Trip { ..shuttle, takes: load.minus(in_tank) })
