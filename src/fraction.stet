@@ -65,6 +65,10 @@ pub fn Fraction.over(self, other: Fraction) -> Fraction {
   ratio(@numerator.mul(other.denominator), @denominator.mul(other.numerator))
 }
 
+pub fn Fraction.negated(self) -> Fraction {
+  Fraction { numerator: @numerator.neg(), denominator: @denominator }
+}
+
 pub fn Fraction.abs(self) -> Fraction {
   Fraction { numerator: @numerator.abs(), denominator: @denominator }
 }

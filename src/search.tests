@@ -2,14 +2,14 @@
 // the solver.
 
 // Fuel can be left only at the sites, of which the first is the base.
-pub data World { load: Int, depths: List<Int>, goal: Size }
+pub data World { load: Int, depths: List<Int>, caches: List<Int>, goal: Size }
 
 // The tractor empties its tank wherever it stops, since it can always take the fuel back.
 data State { at: Size, has_been: Bool, stocks: List<Int> }
 
 // Whether the tractor can get to the goal and home, if the base has `budget` litres.
 pub fn World.can_be_done(self, budget: Int) -> Bool {
-  var start = State { at: 0, has_been: false, stocks: List.filled(@depths.size, 0) }
+  var start = State { at: 0, has_been: false, stocks: @caches }
   start.stocks[0] = budget
   var seen = Set<State>(), waiting: List<State> = [start]
   while waiting.pop() is some(state) {

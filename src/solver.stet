@@ -1,8 +1,17 @@
 // Finds the round trip that draws the least fuel from the base. Every point here is a depth.
-import ./fraction { Fraction }
+//
+// A cache's fuel is no use until the tractor has first got to it. So we work back from the goal
+// with two amounts: what's *needed* from the base's side to go on, and what's *spare* from the
+// caches farther out when the tractor comes back. A cache meets as much of the need as it can, and
+// the rest of it is spare. Where the spare fuel runs dry, the way home adds to the need.
+import ./fraction { Fraction, larger }
+import ./haul { haul_home }
 import ./legs { Demand, Ground, Leg }
 
-pub data Problem { ground: Ground, goal: Fraction }
+pub data Stock { at: Fraction, amount: Fraction }
+
+// The caches are in order. None is at the base, in a zone, or at the same point as another.
+pub data Problem { ground: Ground, goal: Fraction, caches: List<Stock> = [] }
 
 // The legs are in the order that they're driven.
 pub data Solution { outward: List<Leg>, homeward: List<Leg> }
@@ -11,9 +20,52 @@ pub data Solution { outward: List<Leg>, homeward: List<Leg> }
 pub fn Solution.cost(self) -> Fraction { @outward[0].needs() }
 
 pub fn solve(problem: Problem) -> Solution {
-  demand = Demand { at: problem.goal, amount: Fraction(0), dry_at: problem.goal }
-  last_first = problem.ground.work_back(Fraction(0), demand)
-  homeward =
-    last_first.map(leg => Leg { from: leg.to, to: leg.from, loads: 1, delivers: Fraction(0) })
-  Solution { outward: last_first.reversed(), homeward }
+  outward = problem.outward_legs(problem.goal)
+  Solution { outward, homeward: homeward_legs(problem.ground, problem.left_behind(outward)) }
+}
+
+fn Problem.outward_legs(self, turn: Fraction) -> List<Leg> {
+  var stops: List<Stock> = [Stock { at: Fraction(0), amount: Fraction(0) }]
+  stops.append(@caches.filter(cache => not cache.at.is_above(turn)))
+
+  var last_first = List<Leg>(), at = turn, needed = Fraction(0), spare = Fraction(0)
+  for stop in reverse stops {
+    balance = haul_home(@ground, spare, at, stop.at)
+    demand = Demand { at, amount: needed, dry_at: stop.at.minus(balance) }
+    last_first.append(@ground.work_back(stop.at, demand))
+    at_stop = last_first.last()?.needs() else Fraction(0)
+    needed = at_stop.excess_over(stop.amount)
+    spare = larger(balance, Fraction(0)).plus(stop.amount.excess_over(at_stop))
+    at = stop.at
+  }
+
+  last_first.reversed()
+}
+
+// Returns the fuel that the outward legs leave at each point that has any, in order.
+fn Problem.left_behind(self, outward: [Leg]) -> List<Stock> {
+  cached = Map.of(@caches, cache => (cache.at, cache.amount))
+  var stocks = List<Stock>()
+  for index, leg in outward {
+    taken_on = outward.get(index + 1)?.needs() else Fraction(0)
+    amount = leg.delivers.plus(cached.get(leg.to) else Fraction(0)).minus(taken_on)
+    if amount.is_positive() { stocks.push(Stock { at: leg.to, amount }) }
+  }
+
+  stocks
+}
+
+// The way home is a one-way journey on those stocks, so it's worked back from the base in the same
+// way, on the route's mirror image. That moves no more of the spare fuel than it has to.
+fn homeward_legs(ground: Ground, stocks: [Stock]) -> List<Leg> {
+  mirror = Ground { ..ground, zones: ground.zones.mirrored() }
+  var last_first = List<Leg>(), at = Fraction(0), needed = Fraction(0)
+  for stock in stocks {
+    start = stock.at.negated()
+    last_first.append(mirror.work_back(start, Demand { at, amount: needed, dry_at: start }))
+    needed = last_first[last_first.size - 1].needs().excess_over(stock.amount)
+    at = start
+  }
+
+  last_first.reversed().map(leg => Leg { ..leg, from: leg.from.negated(), to: leg.to.negated() })
 }

@@ -1,3 +1,4 @@
+import random
 import ./helpers { number }
 import ./legs { Obstacle }
 import ./search { World }
@@ -62,11 +63,47 @@ test "a goal may be in a zone, up to half a load from its edge" {
   expect solve(with_zone(71, 10, 500)) fails Obstacle.too_wide(_)
 }
 
+fn stock(at: Int, amount: Int) -> Stock { Stock { at: Fraction(at), amount: Fraction(amount) } }
+
+fn with_cache(goal: Int, at: Int, amount: Int) -> Problem {
+  Problem { ..open_ground(120, Fraction(goal)), caches: [stock(at, amount)] }
+}
+
+test "a small cache saves more than it holds" {
+  solution = solve(with_cache(115, 55, 100))
+  expect outline(solution.outward) == "5x2 55x1 115x1"
+  expect solution.cost() == number("140")
+}
+
+test "a cache doesn't help the tractor to get to it" {
+  solution = solve(with_cache(100, 100, 1_000_000))
+  expect outline(solution.outward) == "100x1" and outline(solution.homeward) == "0x1"
+  expect solution.cost() == number("100")
+}
+
+test "a large cache is shuttled homeward, but only as much as is needed" {
+  solution = solve(with_cache(170, 170, 1_000_000))
+  expect outline(solution.outward) == "10x3 50x2 170x1"
+  expect outline(solution.homeward) == "160x3 120x2 0x1"
+  expect solution.cost() == number("290")
+}
+
+test "a cache beyond a wide zone pays for the way back" {
+  var problem = with_zone(100, 0, 100)
+  problem.caches.push(stock(100, 80))
+  expect solve(problem).cost() == number("120")
+  problem.caches[0] = stock(100, 79)
+  expect solve(problem) fails Obstacle.too_wide(_)
+}
+
 // Forbids depots everywhere but at the world's sites.
 fn as_problem(world: World) -> Problem {
   var problem = open_ground(world.load, Fraction(world.depths[world.goal]))
   for site in 1..world.depths.size {
     problem.ground.zones.all.push(zone(world.depths[site - 1], world.depths[site]))
+    if world.caches[site] > 0 {
+      problem.caches.push(stock(world.depths[site], world.caches[site]))
+    }
   }
 
   problem
@@ -88,5 +125,22 @@ fn compare_with_search(world: World, max_budget: Int) {
 
 test "no way of driving does better, in every small world" {
   (a, b, c) = (each(1..=3), each(1..=3), each(1..=3))
-  compare_with_search(World { load: each(3..=8), depths: [0, a, a + b, a + b + c], goal: 3 }, 32)
+  depths: List<Int> = [0, a, a + b, a + b + c]
+  compare_with_search(World { load: each(3..=8), depths, caches: [0, 0, 0, 0], goal: 3 }, 32)
+}
+
+fn random_world(edit rng: random.Rng) -> World {
+  var world = World { load: 3 + rng.below(5), depths: [0], caches: [0], goal: 0 }
+  for site in 1..=2 + rng.below(3) {
+    world.depths.push(world.depths[site - 1] + 1 + rng.below(4))
+    world.caches.push(if rng.below(2) == 0 { 0 } else { rng.below(16) })
+    world.goal = site
+  }
+
+  world
+}
+
+test "no way of driving does better, in small worlds with caches" {
+  var rng = random.new(each(0..1000))
+  compare_with_search(random_world(edit rng), 20)
 }

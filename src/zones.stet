@@ -22,3 +22,10 @@ pub fn Zones.around(self, point: Fraction) -> Zone? {
   zone = try @all.get(@all.partition_point(each => not each.to.is_above(point)))
   if zone.from.is_below(point) { zone } else { none }
 }
+
+// Returns the zones with every point negated.
+pub fn Zones.mirrored(self) -> Zones {
+  Zones {
+    all: @all.reversed().map(zone => Zone { from: zone.to.negated(), to: zone.from.negated() }),
+  }
+}
