@@ -1,7 +1,7 @@
 // Reads the text that describes a traverse. README.md has the format.
 import ./fraction { Fraction }
 import ./route { Route }
-import ./traverse { Traverse }
+import ./traverse { Cache, Traverse }
 import ./zones { Zone, Zones }
 
 // Something that's wrong with the text. It has no line if the mistake is that a line is missing.
@@ -16,6 +16,7 @@ table Keyword | operands: Str  | count: Int {
   reserve     | "LITRES"       | 1
   goal        | "KM"           | 1
   stretch     | "FROM TO RATE" | 3
+  cache       | "KM LITRES"    | 2
   forbid      | "FROM TO"      | 2
 }
 
@@ -30,7 +31,9 @@ pub fn parse(text: Str) -> Traverse {
   reserve = parse_reserve(entries, capacity)
   route = parse_route(entries)
   goal_km = parse_km(required(entries, :goal), route)
-  Traverse { capacity, reserve, goal_km, route, forbidden: parse_zones(entries) }
+  forbidden = parse_zones(entries)
+  caches = parse_caches(entries, route, forbidden)
+  Traverse { capacity, reserve, goal_km, route, forbidden, caches }
 }
 
 fn parse_entries(text: Str) -> List<Entry> {
@@ -135,6 +138,26 @@ fn parse_zones(entries: [Entry]) -> Zones {
   }
 
   forbidden
+}
+
+fn parse_caches(entries: [Entry], route: Route, forbidden: Zones) -> List<Cache> {
+  var caches = List<Cache>()
+  for entry in in_order(entries, :cache) {
+    (km, amount) = (parse_km(entry, route), entry.numbers[1])
+    if forbidden.around(km) is some(zone) {
+      fail entry.mistake(
+        "the cache is where depots are forbidden, from km {zone.from} to {zone.to}"
+      )
+    }
+
+    if edit caches.last() is some(last) and last.km == km {
+      last.amount = last.amount.plus(amount)
+    } else {
+      caches.push(Cache { km, amount })
+    }
+  }
+
+  caches.filter(cache => cache.amount.is_positive())
 }
 
 // Returns an entry's first number, which has to be a point on the route other than the base.

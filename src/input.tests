@@ -21,7 +21,7 @@ test "there's no reserve unless one is stated" { expect parse(valid).reserve.is_
 
 test "a line that can't be read" {
   expect complaint(valid + "tank 5")
-    == `4: "tank" isn't one of capacity, reserve, goal, stretch, forbid`
+    == `4: "tank" isn't one of capacity, reserve, goal, stretch, cache, forbid`
   expect complaint(valid + "stretch 60 70") == `4: expected "stretch FROM TO RATE"`
   expect complaint(valid + "reserve 5 L") == `4: expected "reserve LITRES"`
   expect complaint(valid + "reserve -5") == `4: "-5" isn't a number such as 12, 1.25 or 4/3`
@@ -54,4 +54,17 @@ test "zones that touch are joined, and one can't be empty" {
   forbidden = parse(valid + "forbid 20 30\nforbid 40 99\nforbid 10 20").forbidden
   expect forbidden.all.map(zone => "{zone.from}-{zone.to}") == ["10-30", "40-99"]
   expect complaint(valid + "forbid 20 20") == "4: the zone has to end after it begins"
+}
+
+test "caches at one point are added up, and empty ones are left out" {
+  caches = parse(valid + "cache 60 5\ncache 10 1\ncache 20 0\ncache 10.0 2").caches
+  expect caches.map(cache => "{cache.km}: {cache.amount}") == ["10: 3", "60: 5"]
+}
+
+test "a cache has to be on the route, and outside the zones" {
+  expect complaint(valid + "cache 0 5") == "4: the cache can't be at the base"
+  expect complaint(valid + "cache 61 5") == "4: no stretch covers km 60 to 61"
+  expect complaint(valid + "cache 10 5\nforbid 10 20") == "accepted"
+  expect complaint(valid + "cache 11 5\nforbid 10 20")
+    == "4: the cache is where depots are forbidden, from km 10 to 20"
 }

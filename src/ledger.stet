@@ -22,7 +22,8 @@ pub type Ledger {
   pub readonly capacity: Integer,
   pub readonly reserve: Integer,
   pub readonly sites: List<Site>,
-  pub readonly stocks: List<Integer>,  // The fuel that lies at each site.
+  pub readonly cached: List<Integer>,  // The fuel that lay at each site at the start.
+  pub readonly stocks: List<Integer>,  // The fuel that lies there now.
   pub readonly at: Size,
   pub readonly tank: Integer,
   pub readonly drawn: Integer,  // From the base.
@@ -37,7 +38,7 @@ pub type Ledger {
   claim every stock in @stocks { stock.value() >= 0 }
 
   // Fuel drawn equals fuel burned plus fuel remaining.
-  claim @drawn.value() == @burned.value() + @tank.value() + total(@stocks)
+  claim @drawn.value() + total(@cached) == @burned.value() + @tank.value() + total(@stocks)
 
 pub spec fn total(amounts: [Integer]) -> Int { amounts.sum(amount => amount.value()) }
 
@@ -49,22 +50,34 @@ pub spec fn Ledger.distance(self, from: Size, to: Size) -> Int {
 }
 
 // The tractor starts at the base, having drawn its reserve there.
-pub fn Ledger.new(capacity: Integer, reserve: Integer, sites: [Site]) -> Ledger {
-  require sites.size > 0, reserve.compare(capacity) <= 0
+pub fn Ledger.new(capacity: Integer, reserve: Integer, sites: [Site], cached: [Integer]) -> Ledger {
+  require sites.size > 0, cached.size == sites.size, reserve.compare(capacity) <= 0
   claim result.capacity == capacity and result.reserve == reserve and result.sites == sites
+  claim result.cached == cached and result.stocks == cached
   claim result.at == base and result.tank == reserve and result.drawn == reserve
-  claim every stock in result.stocks { stock.value() == 0 }
 
-  zero = Integer.from_int(0)
-  stocks = sites.map(_ => zero)
-  Ledger { capacity, reserve, sites, stocks, at: base, tank: reserve, drawn: reserve, burned: zero }
+  if cached.any(amount => is_negative(amount)) { panic("no cache holds less than nothing") }
+  Ledger {
+    capacity,
+    reserve,
+    sites,
+    cached,
+    stocks: cached,
+    at: base,
+    tank: reserve,
+    drawn: reserve,
+    burned: Integer.from_int(0),
+  }
 }
 
-// The fuel that lies at all the sites.
-pub fn Ledger.on_the_ice(self) -> Integer {
-  claim result.value() == total(@stocks)
+// How much less lies at all the sites than at the start.
+pub fn Ledger.drawn_from_caches(self) -> Integer {
+  claim result.value() == total(@cached) - total(@stocks)
 
-  add_up(@stocks)
+  // Fuel drawn equals fuel burned plus fuel remaining, in the figures that are printed.
+  claim @drawn.value() + result.value() == @burned.value() + @tank.value()
+
+  add_up(@cached).sub(add_up(@stocks))
 }
 
 fn add_up(amounts: [Integer]) -> Integer {
@@ -86,6 +99,7 @@ pub fn Ledger.run(edit self, orders: Orders) -> Record {
   spec ends = sets_out - burns - leaves
 
   claim @capacity == old @capacity and @reserve == old @reserve and @sites == old @sites
+  claim @cached == old @cached
 
   // A trip is allowed if it keeps the rules, and only then.
   claim succeeds

@@ -2,11 +2,12 @@ fn units(count: Int) -> Integer { Integer.from_int(count) }
 
 // The tractor holds 100, of which 10 is its reserve. Sites 1 and 2 are 20 and 50 from the base,
 // and site 2 allows no depot.
-fn new_ledger() -> Ledger {
+fn new_ledger(cached: Int = 0) -> Ledger {
   Ledger(
     units(100),
     units(10),
     [0, 20, 50].map(depth => Site { depth: units(depth), allows_depot: depth != 50 }),
+    [0, cached, 0].map(units),
   )
 }
 
@@ -48,5 +49,14 @@ test "fuel can't be taken before it's left" {
   var ledger = new_ledger()
   _ = ledger.run(shuttle(45, 1, 5))
   _ = ledger.run(one_way(60, 1))
+  expect ledger.run(one_way(6, base)) fails Breach.not_in_depot
+}
+
+test "a cache gives what it holds, and no more" {
+  var ledger = new_ledger(cached: 30)
+  for orders in [one_way(20, 1), one_way(25, base)] { _ = ledger.run(orders) }
+  expect ledger.drawn_from_caches() == units(25)
+
+  _ = ledger.run(one_way(50, 1))
   expect ledger.run(one_way(6, base)) fails Breach.not_in_depot
 }

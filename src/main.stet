@@ -12,6 +12,7 @@ import ./report { Notation }
 //   reserve LITRES        the part of that which it may never use (optional)
 //   goal KM               how far it has to get from the base
 //   stretch FROM TO RATE  the litres that it burns in each km there (one or more)
+//   cache KM LITRES       fuel that's already there (any number)
 //   forbid FROM TO        no depots may be laid between those points (any number)
 data Options {
   file: cli.FileOrDash,     // the traverse, or - for standard input

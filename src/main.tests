@@ -16,11 +16,10 @@ test "prints the depots, the trips and the fuel" with scenarios {
     expect run_command("route").stdout == """
       To km 170 and home takes 286 L from the base, in 9 trips.
 
-      Place        km  Shuttles to it  Left there
-      base          0               0           0
-      depot 1      10               2         216
-      depot 2  ~60.91               1          60
-      goal        170               0           0
+      Place        km  Shuttles to it  Holds at first  Is brought  Holds at last
+      depot 1      10               2               0         216              0
+      depot 2  ~60.91               1               0          60              0
+      goal        170               0               0           0              0
 
       First put the reserve of 10 L in the tank.
       Trip  Drive                        Take  Set out with  Burn  Leave  End with
@@ -35,9 +34,9 @@ test "prints the depots, the trips and the fuel" with scenarios {
 
       Fuel                     L
       Drawn from the base    286
+      Drawn from caches        0
       Burned                 276
       Remaining in the tank   10
-      Remaining on the ice     0
 
       """
   })
@@ -67,5 +66,21 @@ test "names a zone that's too wide to cross" with scenarios {
       "no plan gets across km 10 to 120 and home. Depots are forbidden there, and each way burns "
         + "62.5 L of a load of 120 L",
     )
+  })
+}
+
+test "shows what's drawn from each cache" with scenarios {
+  with_tool(() => {
+    printed = run_command("-", input: two_stretches + "cache 70 500").stdout
+    expect printed.contains(
+      "cache 1   70               0             500           0            349\n"
+    )
+    expect printed.ends_with("""
+      Drawn from the base     51
+      Drawn from caches      151
+      Burned                 192
+      Remaining in the tank   10
+
+      """)
   })
 }

@@ -29,14 +29,9 @@ pub fn drive(traverse: Traverse, trips: [Trip]) -> Plan {
       and result.books.at == base
   }
 
-  depths = site_depths(trips)
-  scale = common_scale(traverse, trips)
-  sites = depths.map(depth => Site {
-    depth: depth.scaled(scale),
-    allows_depot: traverse.forbidden.around(traverse.route.km_at(depth)) is none,
-  })
-
-  var books = Ledger(traverse.capacity.scaled(scale), traverse.reserve.scaled(scale), sites)
+  depths = site_depths(traverse, trips)
+  scale = common_scale(traverse, trips, depths)
+  var books = open_books(traverse, depths, scale)
   var runs = List<Run>()
   for trip in trips {
     orders = Orders {
@@ -55,19 +50,34 @@ pub fn drive(traverse: Traverse, trips: [Trip]) -> Plan {
   Plan { scale, books, runs }
 }
 
-// Returns the depths of the base and of each stop, in order.
-fn site_depths(trips: [Trip]) -> List<Fraction> {
+// Returns the depths of the base, the caches and the stops, in order.
+fn site_depths(traverse: Traverse, trips: [Trip]) -> List<Fraction> {
   var depths = trips.map(trip => trip.to)
   depths.push(Fraction(0))
+  for cache in traverse.caches { depths.push(traverse.route.depth_at(cache.km)) }
   depths.sort_with((a, b) => a.is_below(b))
   depths.dedup()
   depths
 }
 
-fn common_scale(traverse: Traverse, trips: [Trip]) -> Integer {
+fn common_scale(traverse: Traverse, trips: [Trip], depths: [Fraction]) -> Integer {
   var amounts: List<Fraction> = [traverse.capacity, traverse.reserve]
-  for trip in trips { amounts.extend([trip.takes, trip.to, trip.leaves]) }
+  amounts.extend(depths)
+  for cache in traverse.caches { amounts.push(cache.amount) }
+  for trip in trips { amounts.extend([trip.takes, trip.leaves]) }
   fraction.common_denominator(amounts)
+}
+
+fn open_books(traverse: Traverse, depths: [Fraction], scale: Integer) -> Ledger {
+  var sites = List<Site>(), cached = List<Integer>()
+  for depth in depths {
+    km = traverse.route.km_at(depth)
+    allows_depot = traverse.forbidden.around(km) is none
+    sites.push(Site { depth: depth.scaled(scale), allows_depot })
+    cached.push(traverse.cached_at(km).scaled(scale))
+  }
+
+  Ledger(traverse.capacity.scaled(scale), traverse.reserve.scaled(scale), sites, cached)
 }
 
 fn add_record(edit runs: List<Run>, take record: Record) {

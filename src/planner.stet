@@ -1,7 +1,7 @@
 // Solves a traverse, and has the answer checked.
 import ./legs { Ground }
 import ./plan { Plan }
-import ./solver { Problem }
+import ./solver { Problem, Stock }
 import ./traverse { Traverse }
 import ./trips
 import ./zones { Zone, Zones }
@@ -21,5 +21,7 @@ fn in_depths(traverse: Traverse, max_loads: Int) -> Problem {
   })
 
   ground = Ground { load: traverse.load(), max_loads, zones: Zones { all } }
-  Problem { ground, goal: route.depth_at(traverse.goal_km) }
+  caches =
+    traverse.caches.map(cache => Stock { at: route.depth_at(cache.km), amount: cache.amount })
+  Problem { ground, goal: route.depth_at(traverse.goal_km), caches }
 }

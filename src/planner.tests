@@ -1,3 +1,5 @@
+import random
+import ./fraction { Fraction }
 import ./helpers { number }
 import ./input
 
@@ -7,4 +9,60 @@ test "the reserve is drawn once, and comes home" {
   expect plan.litres(plan.books.burned) == number("400")
   expect plan.litres(plan.books.tank) == number("10")
   expect plan.books.stocks.all(stock => stock.is_zero())
+}
+
+// Makes a traverse of a few loads, with stretches, caches and zones at random.
+fn random_text(edit rng: random.Rng) -> Text {
+  goal = 1 + rng.below(200)
+  var text = "capacity {100 + rng.below(60)}\nreserve {rng.below(60)}/3\ngoal {goal}\n", km = 0
+  while km < 240 {
+    length = 1 + rng.below(120)
+    text.add("stretch {km} {km + length} {1 + rng.below(9)}/{4 + rng.below(4)}\n")
+    km += length
+  }
+
+  // A zone begins at each multiple of 60 or just after it, and a cache may be at its far end or
+  // beyond.
+  for block in 0..4 {
+    from = 60 * block + rng.below(10)
+    to = from + 1 + rng.below(50)
+    if rng.below(2) == 0 { text.add("forbid {from} {to}\n") }
+    amount = rng.below([60, 400, 5000][rng.below(3)])
+    if rng.below(2) == 0 {
+      text.add("cache {to + rng.below(60 * block + 61 - to)} {amount}\n")
+    }
+  }
+
+  text
+}
+
+// What the best plan draws from the base, if there's a plan.
+fn cost(traverse: Traverse) -> Fraction? {
+  plan = best_plan(traverse, 30) catch _ { return none }
+  plan.litres(plan.books.drawn)
+}
+
+fn is_no_dearer(traverse: Traverse, than: Traverse) -> Bool {
+  other = cost(than) else return true
+  cost(traverse) is some(own) and not own.is_above(other)
+}
+
+test "the ledger accepts every plan, and no fuel is wasted" {
+  var rng = random.new(each(0..500))
+  traverse = input.parse(random_text(edit rng))
+  plan = best_plan(traverse, 30) catch _ { return }
+  books = plan.books
+  expect books.tank == books.reserve
+  for site, stock in books.stocks { expect stock.compare(books.cached[site]) <= 0 }
+}
+
+test "lifting the zones or adding to a cache never costs fuel" {
+  var rng = random.new(each(0..300))
+  traverse = input.parse(random_text(edit rng))
+  expect is_no_dearer(Traverse { ..traverse, forbidden: Zones {} }, than: traverse)
+  for index in 0..traverse.caches.size {
+    var richer = copy traverse
+    richer.caches[index].amount = richer.caches[index].amount.plus(Fraction(1 + rng.below(50)))
+    expect is_no_dearer(richer, than: traverse)
+  }
 }

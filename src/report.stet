@@ -27,13 +27,16 @@ pub fn describe(traverse: Traverse, plan: Plan, notation: Notation) -> Text {
 }
 
 fn places(traverse: Traverse, plan: Plan) -> List<Place> {
-  var all = List<Place>(), depots = 0
+  var all = List<Place>(), caches = 0, depots = 0
   for index, site in plan.books.sites {
     km = traverse.route.km_at(plan.litres(site.depth))
     if index == base {
       all.push(Place { name: "base", km })
     } else if km == traverse.goal_km {
       all.push(Place { name: "goal", km })
+    } else if not plan.books.cached[index].is_zero() {
+      caches += 1
+      all.push(Place { name: "cache {caches}", km })
     } else {
       depots += 1
       all.push(Place { name: "depot {depots}", km })
@@ -59,9 +62,19 @@ fn Report.summary(self, traverse: Traverse) -> Text {
 }
 
 fn Report.place_table(self) -> Text {
-  var rows: List<List<Text>> = [["Place", "km", "Shuttles to it", "Left there"]]
-  for place in @places {
-    rows.push([place.name, @notation.show(place.km), "{place.shuttles}", @litres(place.laid)])
+  var rows: List<List<Text>> = [
+    ["Place", "km", "Shuttles to it", "Holds at first", "Is brought", "Holds at last"],
+  ]
+  for index, place in @places {
+    if index == base { continue }
+    rows.push([
+      place.name,
+      @notation.show(place.km),
+      "{place.shuttles}",
+      @litres(@plan.books.cached[index]),
+      @litres(place.laid),
+      @litres(@plan.books.stocks[index]),
+    ])
   }
 
   format_table(rows, text_columns: 1)
@@ -107,9 +120,9 @@ fn Report.account(self) -> Text {
   rows: List<List<Text>> = [
     ["Fuel", "L"],
     ["Drawn from the base", @litres(books.drawn)],
+    ["Drawn from caches", @litres(books.drawn_from_caches())],
     ["Burned", @litres(books.burned)],
     ["Remaining in the tank", @litres(books.tank)],
-    ["Remaining on the ice", @litres(books.on_the_ice())],
   ]
 
   format_table(rows, text_columns: 1)
