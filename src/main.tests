@@ -84,3 +84,13 @@ test "shows what's drawn from each cache" with scenarios {
       """)
   })
 }
+
+test "says so if the tractor goes past the goal" with scenarios {
+  with_tool(() => {
+    expect run_command("-", input: "capacity 100\ngoal 40\nstretch 0 50 1\ncache 45 99").stdout
+      .starts_with("""
+        To km 40 and home takes 45 L from the base, in 2 trips.
+        The tractor goes on past the goal, for the fuel in cache 1.
+        """)
+  })
+}

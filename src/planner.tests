@@ -66,3 +66,10 @@ test "lifting the zones or adding to a cache never costs fuel" {
     expect is_no_dearer(richer, than: traverse)
   }
 }
+
+test "a nearer goal never costs more" {
+  var rng = random.new(each(0..300))
+  traverse = input.parse(random_text(edit rng))
+  goal_km = traverse.goal_km.times(Fraction(70 + rng.below(30))).over(Fraction(100))
+  expect is_no_dearer(Traverse { ..traverse, goal_km }, than: traverse)
+}

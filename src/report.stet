@@ -58,7 +58,14 @@ fn Report.litres(self, units: Integer) -> Text { @notation.show(@plan.litres(uni
 fn Report.summary(self, traverse: Traverse) -> Text {
   trips = @plan.runs.sum(run => run.times).with_noun("trip", "trips")
   goal = @notation.show(traverse.goal_km)
-  "To km {goal} and home takes {@litres(@plan.books.drawn)} L from the base, in {trips}.\n"
+  var text =
+    "To km {goal} and home takes {@litres(@plan.books.drawn)} L from the base, in {trips}.\n"
+  turn = @places[@plan.runs.map(run => run.record.orders.to).max() else panic("a plan has trips")]
+  if turn.km != traverse.goal_km {
+    text.add("The tractor goes on past the goal, for the fuel in {turn.name}.\n")
+  }
+
+  text
 }
 
 fn Report.place_table(self) -> Text {

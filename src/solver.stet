@@ -6,7 +6,7 @@
 // the rest of it is spare. Where the spare fuel runs dry, the way home adds to the need.
 import ./fraction { Fraction, larger }
 import ./haul { haul_home }
-import ./legs { Demand, Ground, Leg }
+import ./legs { Demand, Ground, Leg, Obstacle }
 
 pub data Stock { at: Fraction, amount: Fraction }
 
@@ -20,9 +20,27 @@ pub data Solution { outward: List<Leg>, homeward: List<Leg> }
 pub fn Solution.cost(self) -> Fraction { @outward[0].needs() }
 
 pub fn solve(problem: Problem) -> Solution {
-  outward = problem.outward_legs(problem.goal)
+  outward = problem.best_outward_legs()
   Solution { outward, homeward: homeward_legs(problem.ground, problem.left_behind(outward)) }
 }
+
+// A cache beyond the goal can be worth the extra way, so each is tried as the place to turn. A tie
+// goes to the nearer one. If none will do, this fails with what stood in the way of the goal
+// itself.
+fn Problem.best_outward_legs(self) -> List<Leg> {
+  var best: List<Leg>? = none
+  for cache in @caches {
+    if not cache.at.is_above(@goal) { continue }
+    legs = @outward_legs(cache.at) catch Obstacle(_) { continue }
+    if best is some(other) and not is_cheaper(legs, than: other) { continue }
+    best = legs
+  }
+
+  to_goal = @outward_legs(@goal) catch obstacle { return best else fail obstacle }
+  if best is some(past_goal) and is_cheaper(past_goal, than: to_goal) { past_goal } else { to_goal }
+}
+
+fn is_cheaper(outward: [Leg], than: [Leg]) -> Bool { outward[0].needs().is_below(than[0].needs()) }
 
 fn Problem.outward_legs(self, turn: Fraction) -> List<Leg> {
   var stops: List<Stock> = [Stock { at: Fraction(0), amount: Fraction(0) }]

@@ -1,6 +1,5 @@
 import random
 import ./helpers { number }
-import ./legs { Obstacle }
 import ./search { World }
 import ./zones { Zone, Zones }
 
@@ -96,6 +95,18 @@ test "a cache beyond a wide zone pays for the way back" {
   expect solve(problem) fails Obstacle.too_wide(_)
 }
 
+test "the tractor goes past the goal only if a cache there saves fuel" {
+  expect outline(solve(with_cache(60, 70, 21)).outward) == "70x1"
+  expect outline(solve(with_cache(60, 70, 20)).outward) == "60x1"
+  expect outline(solve(with_cache(60, 1_000_000, 5)).outward) == "60x1"
+}
+
+test "a goal deep in a zone can be passed on the way to a cache" {
+  var problem = with_zone(90, 0, 100)
+  problem.caches.push(stock(100, 100))
+  expect solve(problem).cost() == number("100")
+}
+
 // Forbids depots everywhere but at the world's sites.
 fn as_problem(world: World) -> Problem {
   var problem = open_ground(world.load, Fraction(world.depths[world.goal]))
@@ -134,9 +145,9 @@ fn random_world(edit rng: random.Rng) -> World {
   for site in 1..=2 + rng.below(3) {
     world.depths.push(world.depths[site - 1] + 1 + rng.below(4))
     world.caches.push(if rng.below(2) == 0 { 0 } else { rng.below(16) })
-    world.goal = site
   }
 
+  world.goal = max(rng.below(world.depths.size), 1 + rng.below(world.depths.size - 1))
   world
 }
 
