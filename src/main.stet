@@ -1,6 +1,7 @@
 import cli
 import io
 import system
+import ./fraction { Fraction }
 import ./input
 import ./planner
 import ./report { Notation }
@@ -16,13 +17,20 @@ import ./report { Notation }
 //   forbid FROM TO        no depots may be laid between those points (any number)
 data Options {
   file: cli.FileOrDash,     // the traverse, or - for standard input
+  farther: List<Fraction>,  // say what this much farther would cost (1 and 10 by default)
   exact: Bool,              // print exact fractions, and don't round
   max_loads: Loads = 1000,  // give up if more loads than this have to cross one leg
 }
 
-Options is cli.Cli { file as "FILE", max_loads as "--max-loads N" }
+Options is cli.Cli {
+  file as "FILE", farther as "--farther KM", max_loads as "--max-loads N"
+}
 
 type Loads = u32 where it >= 1
+
+fn Options.extra_distances(self) -> List<Fraction> {
+  if @farther.is_empty() { [Fraction(1), Fraction(10)] } else { @farther }
+}
 
 table Failure | exit_code: u8 {
   no_plan     | 1
@@ -38,7 +46,11 @@ fn main() -> u8 {
     return stop(:no_plan, report.explain(obstacle, traverse, options.max_loads, notation))
   }
 
-  Console.print(report.describe(traverse, plan, notation).trim_end())
+  Console.print(report.describe(traverse, plan, notation))
+  for extra_km in options.extra_distances() {
+    Console.print(report.going_farther(traverse, plan, extra_km, options.max_loads, notation))
+  }
+
   0
 }
 

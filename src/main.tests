@@ -38,6 +38,9 @@ test "prints the depots, the trips and the fuel" with scenarios {
       Burned                 276
       Remaining in the tank   10
 
+      1 km farther, at the last stretch's burn rate: 3.3 L more from the base, and 9 trips in all.
+      10 km farther, at the last stretch's burn rate: 33 L more from the base, and 9 trips in all.
+
       """
   })
 }
@@ -75,7 +78,7 @@ test "shows what's drawn from each cache" with scenarios {
     expect printed.contains(
       "cache 1   70               0             500           0            349\n"
     )
-    expect printed.ends_with("""
+    expect printed.contains("""
       Drawn from the base     51
       Drawn from caches      151
       Burned                 192
@@ -92,5 +95,19 @@ test "says so if the tractor goes past the goal" with scenarios {
         To km 40 and home takes 45 L from the base, in 2 trips.
         The tractor goes on past the goal, for the fuel in cache 1.
         """)
+  })
+}
+
+test "prices each extra distance, or says what's in its way" with scenarios {
+  with_tool(() => {
+    text = "capacity 120\ngoal 60\nstretch 0 200 1\nforbid 20 200"
+    expect run_command("- --farther 1/2 --farther 20 --farther 21", input: text).stdout.ends_with(
+      "\n0.5 km farther: 2 L more from the base, and 5 trips in all.\n"
+        + "20 km farther: 80 L more from the base, and 5 trips in all.\n"
+        + "21 km farther: no plan gets across km 20 to 81 and home. Depots are forbidden there, "
+        + "and each way burns 61 L of a load of 120 L.\n"
+    )
+
+    expect run_command("route --farther=-1").exit_code == 2
   })
 }

@@ -18,6 +18,11 @@ pub type Plan {
 
 pub fn Plan.litres(self, units: Integer) -> Fraction { fraction.ratio(units, @scale) }
 
+// The litres that are drawn from the base, including the reserve.
+pub fn Plan.cost(self) -> Fraction { @litres(@books.drawn) }
+
+pub fn Plan.trip_count(self) -> Int { @runs.sum(run => run.times) }
+
 // Why some trips aren't a plan, besides the ledger's reasons.
 pub type Shortfall = missed_goal | not_home
 

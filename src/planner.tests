@@ -39,7 +39,7 @@ fn random_text(edit rng: random.Rng) -> Text {
 // What the best plan draws from the base, if there's a plan.
 fn cost(traverse: Traverse) -> Fraction? {
   plan = best_plan(traverse, 30) catch _ { return none }
-  plan.litres(plan.books.drawn)
+  plan.cost()
 }
 
 fn is_no_dearer(traverse: Traverse, than: Traverse) -> Bool {

@@ -5,6 +5,7 @@ import ./fraction { Fraction }
 import ./ledger { base }
 import ./legs { Obstacle }
 import ./plan { Plan, Run }
+import ./planner
 import ./traverse { Traverse }
 
 pub type Notation = rounded | exact
@@ -55,11 +56,12 @@ fn places(traverse: Traverse, plan: Plan) -> List<Place> {
 
 fn Report.litres(self, units: Integer) -> Text { @notation.show(@plan.litres(units)) }
 
+fn trips_text(plan: Plan) -> Text { plan.trip_count().with_noun("trip", "trips") }
+
 fn Report.summary(self, traverse: Traverse) -> Text {
-  trips = @plan.runs.sum(run => run.times).with_noun("trip", "trips")
   goal = @notation.show(traverse.goal_km)
-  var text =
-    "To km {goal} and home takes {@litres(@plan.books.drawn)} L from the base, in {trips}.\n"
+  cost = @notation.show(@plan.cost())
+  var text = "To km {goal} and home takes {cost} L from the base, in {trips_text(@plan)}.\n"
   turn = @places[@plan.runs.map(run => run.record.orders.to).max() else panic("a plan has trips")]
   if turn.km != traverse.goal_km {
     text.add("The tractor goes on past the goal, for the fuel in {turn.name}.\n")
@@ -140,6 +142,26 @@ fn format_table(rows: [List<Text>], text_columns: Int) -> Text {
   alignments =
     List.filled_by(rows[0].size, at => if at < text_columns { Align.left } else { Align.right })
   unicode.format_table(rows, alignments)
+}
+
+// Compares `plan` with the best one for a goal that's `extra_km` farther, or says why there's none.
+pub fn going_farther(
+  traverse: Traverse,
+  plan: Plan,
+  extra_km: Fraction,
+  max_loads: Int,
+  notation: Notation,
+) -> Text {
+  farther = Traverse { ..traverse, goal_km: traverse.goal_km.plus(extra_km) }
+  is_off_route = farther.goal_km.is_above(traverse.route.end_km)
+  assuming = if is_off_route { ", at the last stretch's burn rate" } else { "" }
+  heading = "{notation.show(extra_km)} km farther{assuming}"
+  longer = planner.best_plan(farther, max_loads) catch obstacle {
+    return "{heading}: {explain(obstacle, farther, max_loads, notation)}."
+  }
+
+  extra = notation.show(longer.cost().minus(plan.cost()))
+  "{heading}: {extra} L more from the base, and {trips_text(longer)} in all."
 }
 
 pub fn explain(obstacle: Obstacle, traverse: Traverse, max_loads: Int, notation: Notation) -> Text {
