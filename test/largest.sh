@@ -1,0 +1,27 @@
+#!/bin/sh
+# Runs the built program on the largest plans that it makes by default.
+set -e
+
+# 1,000 loads reach 1/2 + 1/4 + ... + 1/2000 of a load, which is a little over 3.7427.
+printf 'capacity 1000\ngoal 3742.7\nstretch 0 4000 1\n' > far
+"$PROGRAM" far > out
+grep -q '^To km 3742.7 and home takes ~999929.[0-9]* L from the base, in 501,500 trips' out
+grep -q '^1 km farther: no plan has at most 1000 loads' out
+
+# A goal that would take some 10^86 loads is refused, and doesn't run forever.
+printf 'capacity 1000\ngoal 100000\nstretch 0 100000 1\n' > hopeless
+code=0
+"$PROGRAM" hopeless > out 2> err || code=$?
+[ "$code" = 1 ]
+[ ! -s out ]
+grep -q 'no plan has at most 1000 loads' err
+
+# A finely surveyed route, with 10,000 stretches, 200 caches and 200 zones.
+awk 'BEGIN {
+  print "capacity 1234.5\nreserve 101.3\ngoal 2500"
+  for (i = 0; i < 10000; i++) print "stretch", i "/2", (i + 1) "/2", (800 + i * 7919 % 1200) "/1000"
+  for (i = 1; i <= 200; i++) print "cache", i * 25, 1 + i * 37 % 100
+  for (i = 1; i <= 200; i++) print "forbid", i * 25 + 1, i * 25 + 3
+}' > surveyed
+"$PROGRAM" surveyed > out
+grep -q '^Remaining in the tank  *101.3$' out
