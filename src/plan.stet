@@ -26,6 +26,10 @@ pub fn Plan.trip_count(self) -> Int { @runs.sum(run => run.times) }
 // Why some trips aren't a plan, besides the ledger's reasons.
 pub type Shortfall = missed_goal | not_home
 
+pub spec fn is_within_limits(record: Record, books: Ledger) -> Bool {
+  books.reserve.value() <= record.ends.value() <= record.sets_out.value() <= books.capacity.value()
+}
+
 pub fn drive(traverse: Traverse, trips: [Trip]) -> Plan {
   // The books are kept for this tractor, and end with it at home.
   claim if succeeds {
@@ -34,11 +38,18 @@ pub fn drive(traverse: Traverse, trips: [Trip]) -> Plan {
       and result.books.at == base
   }
 
+  // No trip that's printed sets out over the capacity, or ends in the reserve.
+  claim if succeeds {
+    every run in result.runs { is_within_limits(run.record, result.books) }
+  }
+
   depths = site_depths(traverse, trips)
   scale = common_scale(traverse, trips, depths)
   var books = open_books(traverse, depths, scale)
   var runs = List<Run>()
   for trip in trips {
+    invariant every run in runs { is_within_limits(run.record, books) }
+
     orders = Orders {
       takes: trip.takes.scaled(scale),
       to: depths.partition_point(depth => depth.is_below(trip.to)),
@@ -46,7 +57,11 @@ pub fn drive(traverse: Traverse, trips: [Trip]) -> Plan {
       comes_back: trip.comes_back,
     }
 
-    for _ in 0..trip.times { add_record(edit runs, books.run(orders)) }
+    for _ in 0..trip.times {
+      invariant every run in runs { is_within_limits(run.record, books) }
+
+      add_record(edit runs, books.run(orders))
+    }
   }
 
   goal = traverse.route.depth_at(traverse.goal_km)

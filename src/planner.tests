@@ -36,6 +36,24 @@ fn random_text(edit rng: random.Rng) -> Text {
   text
 }
 
+// With such round numbers, depots often fall right on a cache, the base or a zone's edge.
+fn text_with_ties(edit rng: random.Rng) -> Text {
+  var text = "capacity {[4, 6, 12][rng.below(3)]}\ngoal {1 + rng.below(16)}\nstretch 0 20 1\n"
+  var km = rng.below(2)
+  while km < 16 {
+    next = km + 1 + rng.below(4)
+    if rng.below(3) == 0 {
+      text.add("forbid {km} {next}\n")
+    } else if rng.below(2) == 0 {
+      text.add("cache {next} {rng.below(40)}\n")
+    }
+
+    km = next + rng.below(2)
+  }
+
+  text
+}
+
 // What the best plan draws from the base, if there's a plan.
 fn cost(traverse: Traverse) -> Fraction? {
   plan = best_plan(traverse, 30) catch _ { return none }
@@ -48,9 +66,9 @@ fn is_no_dearer(traverse: Traverse, than: Traverse) -> Bool {
 }
 
 test "the ledger accepts every plan, and no fuel is wasted" {
-  var rng = random.new(each(0..500))
-  traverse = input.parse(random_text(edit rng))
-  plan = best_plan(traverse, 30) catch _ { return }
+  var rng = random.new(each(0..1500))
+  text = if each(false, true) { random_text(edit rng) } else { text_with_ties(edit rng) }
+  plan = best_plan(input.parse(text), 30) catch _ { return }
   books = plan.books
   expect books.tank == books.reserve
   for site, stock in books.stocks { expect stock.compare(books.cached[site]) <= 0 }
