@@ -103,6 +103,8 @@ pub fn Fraction.round(self, rounding: Round) -> Integer {
 
 // Returns the least number that all the denominators go into.
 pub fn common_denominator(fractions: [Fraction]) -> Integer {
+  claim result.value() > 0
+
   var common = Integer.from_int(1)
   for each in fractions {
     common = common.mul(ratio(common, each.denominator).denominator)

@@ -33,7 +33,8 @@ pub spec fn is_within_limits(record: Record, books: Ledger) -> Bool {
 pub fn drive(traverse: Traverse, trips: [Trip]) -> Plan {
   // The books are kept for this tractor, and end with it at home.
   claim if succeeds {
-    traverse.capacity.equals(result.books.capacity.value(), result.scale.value())
+    result.scale.value() > 0
+      and traverse.capacity.equals(result.books.capacity.value(), result.scale.value())
       and traverse.reserve.equals(result.books.reserve.value(), result.scale.value())
       and result.books.at == base
   }
