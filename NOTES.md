@@ -3,6 +3,11 @@
 ## Open questions about the spec
 - **Which fuel is to be saved?** We take it to be the fuel that's drawn from the base. What lies in
   caches has been paid for, so a plan will burn much of it to save a little at the base.
+- **May the tractor go past the goal?** It does if a cache out there saves fuel, and the plan says
+  so. To rule that out, leave the cache out of the file.
+- **What of a cache where depots are forbidden?** The file is refused, with the line and the zone.
+  We don't plan for a place where fuel may be taken but not left.
+- **Does the burn rate depend on the direction or the load?** We take it that it doesn't.
 
 ## Rules that must always hold
 1. The tractor never carries more than its capacity.
@@ -11,4 +16,19 @@
 4. Fuel drawn equals fuel burned plus fuel remaining, exactly.
 5. No fuel is left where depots are forbidden.
 6. The tractor gets to the goal, and home again.
-7. No other plan draws less from the base, and I'm never told that there's no plan when there is one.
+7. No other plan draws less from the base, and I'm never told that there's no plan when there is
+   one. Both are among the plans that `--max-loads` allows.
+
+## Other rules
+- The reserve is part of the capacity. It's drawn from the base once, counts in the total, and
+  comes home in the tank.
+- The base has no end of fuel, and a depot can hold any amount. Fuel may be added to a cache.
+- Spare fuel from a cache is shuttled homeward if that saves fuel at the base. None is delivered to
+  the base, and what isn't needed stays in its cache.
+- A depot may stand on the very edge of a zone. Zones that touch or overlap are one zone, so none
+  stands where two meet. The goal may be in a zone.
+- Caches at the same km are added up. A cache or a goal at km 0 is refused, as is a burn rate of 0.
+- The cost of going farther compares two whole plans from the base. It isn't the cost of changing
+  one's mind on the way. Past the last stretch it assumes that stretch's rate, and says so.
+- If there's no plan for the farther goal, its line says why, and the exit code is still 0.
+- Rounded figures go to the nearest hundredth, so they may not add up to the last digit.

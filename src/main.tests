@@ -111,3 +111,14 @@ test "prices each extra distance, or says what's in its way" with scenarios {
     expect run_command("route --farther=-1").exit_code == 2
   })
 }
+
+const ridge: [u8] = embed "../examples/ridge.txt"
+const readme: [u8] = embed "../README.md"
+
+test "README.md shows what the example prints" with scenarios {
+  with_tool(() => {
+    printed = run_command("-", input: ridge.utf8_lossy()).stdout
+    indented = printed.lines().map(line => if line.is_empty() { "" } else { "    {line}" })
+    expect printed.size > 0 and readme.contains(indented.join("\n"))
+  })
+}
