@@ -2,14 +2,26 @@
 // the solver.
 
 // Fuel can be left only at the sites, of which the first is the base.
-pub data World { load: Int, depths: List<Int>, caches: List<Int>, goal: Size }
+pub data World {
+  load: Int,
+  depths: List<Int>,
+  caches: List<Int>,
+  goal: Size,
+  max_loads: Int? = none,  // In each direction, between one site and the next.
+}
 
 // The tractor empties its tank wherever it stops, since it can always take the fuel back.
-data State { at: Size, has_been: Bool, stocks: List<Int> }
+data State {
+  at: Size,
+  has_been: Bool,
+  stocks: List<Int>,
+  loads: List<Int>,  // How many have left each site, homeward and then outward, if there's a limit.
+}
 
 // Whether the tractor can get to the goal and home, if the base has `budget` litres.
 pub fn World.can_be_done(self, budget: Int) -> Bool {
-  var start = State { at: 0, has_been: false, stocks: @caches }
+  loads = List.filled(if @max_loads is none { 0 } else { 2 * @depths.size }, 0)
+  var start = State { at: 0, has_been: false, stocks: @caches, loads }
   start.stocks[0] = budget
   var seen = Set<State>(), waiting: List<State> = [start]
   while waiting.pop() is some(state) {
@@ -31,10 +43,18 @@ fn World.moves(self, state: State) -> List<State> {
     depth = @depths.get(to) else continue
     burn = (depth - @depths[state.at]).abs()
     for carried in burn..=min(@load, state.stocks[state.at]) {
+      // A crossing that arrives with nothing, as when a shuttle comes back, isn't a load.
+      var loads = copy state.loads
+      if @max_loads is some(limit) and carried > burn {
+        edit count = loads[2 * state.at + (if to > state.at { 1 } else { 0 })]
+        if count == limit { break }
+        count += 1
+      }
+
       var stocks = copy state.stocks
       stocks[state.at] -= carried
       stocks[to] += carried - burn
-      moves.push(State { at: to, has_been: state.has_been or to == @goal, stocks })
+      moves.push(State { at: to, has_been: state.has_been or to == @goal, stocks, loads })
     }
   }
 

@@ -110,6 +110,7 @@ test "a goal deep in a zone can be passed on the way to a cache" {
 // Forbids depots everywhere but at the world's sites.
 fn as_problem(world: World) -> Problem {
   var problem = open_ground(world.load, Fraction(world.depths[world.goal]))
+  if world.max_loads is some(limit) { problem.ground.max_loads = limit }
   for site in 1..world.depths.size {
     problem.ground.zones.all.push(zone(world.depths[site - 1], world.depths[site]))
     if world.caches[site] > 0 {
@@ -154,4 +155,9 @@ fn random_world(edit rng: random.Rng) -> World {
 test "no way of driving does better, in small worlds with caches" {
   var rng = random.new(each(0..1000))
   compare_with_search(random_world(edit rng), 20)
+}
+
+test "no way of driving does better, in small worlds that allow few loads" {
+  var rng = random.new(each(0..300))
+  compare_with_search(World { ..random_world(edit rng), max_loads: each(1..=3) }, 20)
 }
