@@ -1,5 +1,6 @@
 // A model of the problem that tries every way of driving, in whole litres. It shares nothing with
 // the solver.
+import random
 
 // Fuel can be left only at the sites, of which the first is the base.
 pub data World {
@@ -59,4 +60,15 @@ fn World.moves(self, state: State) -> List<State> {
   }
 
   moves
+}
+
+pub fn random_world(edit rng: random.Rng) -> World {
+  var world = World { load: 3 + rng.below(5), depths: [0], caches: [0], goal: 0 }
+  for site in 1..=2 + rng.below(3) {
+    world.depths.push(world.depths[site - 1] + 1 + rng.below(4))
+    world.caches.push(if rng.below(2) == 0 { 0 } else { rng.below(16) })
+  }
+
+  world.goal = max(rng.below(world.depths.size), 1 + rng.below(world.depths.size - 1))
+  world
 }

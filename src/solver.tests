@@ -1,6 +1,6 @@
 import random
 import ./helpers { number }
-import ./search { World }
+import ./search { World, random_world }
 import ./zones { Zone, Zones }
 
 fn open_ground(load: Int, goal: Fraction) -> Problem {
@@ -139,17 +139,6 @@ test "no way of driving does better, in every small world" {
   (a, b, c) = (each(1..=3), each(1..=3), each(1..=3))
   depths: List<Int> = [0, a, a + b, a + b + c]
   compare_with_search(World { load: each(3..=8), depths, caches: [0, 0, 0, 0], goal: 3 }, 32)
-}
-
-fn random_world(edit rng: random.Rng) -> World {
-  var world = World { load: 3 + rng.below(5), depths: [0], caches: [0], goal: 0 }
-  for site in 1..=2 + rng.below(3) {
-    world.depths.push(world.depths[site - 1] + 1 + rng.below(4))
-    world.caches.push(if rng.below(2) == 0 { 0 } else { rng.below(16) })
-  }
-
-  world.goal = max(rng.below(world.depths.size), 1 + rng.below(world.depths.size - 1))
-  world
 }
 
 test "no way of driving does better, in small worlds with caches" {

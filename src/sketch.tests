@@ -1,0 +1,78 @@
+// Traverses that are drawn in whole litres from the base. The program gets one as text, in km, and
+// a model gets it as a world, so the two share no code.
+import random
+import ./search { World }
+
+pub data Span { from: Int, to: Int }
+
+pub data Sketch {
+  load: Int,
+  goal: Int,
+  caches: List<Int>,  // What lies at each litre of the way.
+  zones: List<Span>,  // In order. No two touch.
+  climb: Int,         // A km burns a litre as far as this, and a third of one from there on.
+}
+
+pub fn random_sketch(edit rng: random.Rng) -> Sketch {
+  load = 4 + rng.below(13)
+  end = load + rng.below(3 * load)
+  var zones = List<Span>(), from = rng.below(2 * load)
+  while from < end {
+    to = from + 1 + rng.below([load / 3, load / 2 + 1, load + 1][rng.below(3)])
+    zones.push(Span { from, to })
+    from = to + 1 + rng.below(2 * load)
+  }
+
+  caches = List.filled(end + 1, 0)
+  var sketch = Sketch { load, goal: 1 + rng.below(end), caches, zones, climb: 1 + rng.below(end) }
+  for _ in 0..rng.below(8) {
+    at = 1 + rng.below(end)
+    if not sketch.forbids(at, 1) {
+      sketch.caches[at] = rng.below(load * [1, 3, 12][rng.below(3)])
+    }
+  }
+
+  sketch
+}
+
+// The point is counted in steps, of which there are `steps` to a litre.
+fn Sketch.forbids(self, point: Int, steps: Int) -> Bool {
+  @zones.any(zone => zone.from * steps < point < zone.to * steps)
+}
+
+fn Sketch.km(self, depth: Int) -> Int { min(depth, @climb) + 3 * max(depth - @climb, 0) }
+
+pub const reserve = 2
+
+pub fn Sketch.file(self) -> Text {
+  var text = "capacity {@load + reserve}\nreserve {reserve}\ngoal {@km(@goal)}\n"
+  text.add("stretch 0 {@climb} 1\nstretch {@climb} {@km(@caches.size)} 1/3\n")
+  for zone in @zones { text.add("forbid {@km(zone.from)} {@km(zone.to)}\n") }
+  for at, amount in @caches {
+    if amount > 0 { text.add("cache {@km(at)} {amount}\n") }
+  }
+
+  text
+}
+
+// Divides each litre into that many steps, and allows a depot at every step outside the zones.
+fn Sketch.world(self, steps: Int, max_loads: Int?) -> World {
+  var world = World { load: @load * steps, depths: [], caches: [], goal: 0, max_loads }
+  for point in 0..=(@caches.size - 1) * steps {
+    if @forbids(point, steps) { continue }
+    if point < @goal * steps { world.goal += 1 }
+    world.depths.push(point)
+    world.caches.push(if point % steps == 0 { @caches[point / steps] * steps } else { 0 })
+  }
+
+  world
+}
+
+// A goal that's in a zone can't be a site on the way to others, since fuel could be left there. So
+// the tractor either turns at the goal, or goes on to a site beyond it.
+pub fn Sketch.worlds(self, steps: Int, max_loads: Int?) -> List<World> {
+  going_on = @world(steps, max_loads)
+  depths = going_on.depths[..going_on.goal] + [@goal * steps]
+  caches = going_on.caches[..going_on.goal] + [@caches[@goal] * steps]
+  [World { ..going_on, depths, caches }, going_on]
+}
