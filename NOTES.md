@@ -18,6 +18,7 @@
 6. The tractor gets to the goal, and home again.
 7. No other plan draws less from the base, and I'm never told that there's no plan when there is
    one. Both are among the plans that `--max-loads` allows.
+8. A zone is never blamed for there being no plan if a higher `--max-loads` would give one.
 
 ## Other rules
 - The reserve is part of the capacity. It's drawn from the base once, counts in the total, and
@@ -30,5 +31,10 @@
 - Caches at the same km are added up. A cache or a goal at km 0 is refused, as is a burn rate of 0.
 - The cost of going farther compares two whole plans from the base. It isn't the cost of changing
   one's mind on the way. Past the last stretch it assumes that stretch's rate, and says so.
+- If there's no plan at any `--max-loads`, the message names the farthest zone that's in the way:
+  no amount of fuel at its near edge would do, and some amount at its far edge would. Otherwise it
+  names the limit. If the caches hold 100 loads or so, and as many as the limit, it may name the
+  limit although a zone is in the way too, or a nearer zone that's also in the way.
+- `--max-loads` counts the loads that go out and those that are shuttled homeward separately.
 - If there's no plan for the farther goal, its line says why, and the exit code is still 0.
 - Rounded figures go to the nearest hundredth, so they may not add up to the last digit.

@@ -13,7 +13,7 @@ pub fn best_plan(traverse: Traverse, max_loads: Int) -> Plan {
   plan.drive(traverse, proposed) catch broken { panic("the solver's plan was refused: {broken}") }
 }
 
-fn in_depths(traverse: Traverse, max_loads: Int) -> Problem {
+pub fn in_depths(traverse: Traverse, max_loads: Int) -> Problem {
   route = traverse.route
   all = traverse.forbidden.all.map(zone => Zone {
     from: route.depth_at(zone.from),

@@ -1,9 +1,8 @@
 import random
-import ./forward
 import ./fraction { Fraction }
 import ./helpers { number }
 import ./input
-import ./sketch { Sketch, random_sketch, reserve }
+import ./sketch { random_sketch, reserve }
 
 test "the reserve is drawn once, and comes home" {
   plan = best_plan(input.parse("capacity 130\nreserve 10\ngoal 230\nstretch 0 230 0.5"), 100)
@@ -94,31 +93,22 @@ test "a nearer goal never costs more" {
   expect is_no_dearer(Traverse { ..traverse, goal_km }, than: traverse)
 }
 
-// The model's grid has about this many steps to a load, and never more than five times that.
-const fineness = 60
-const no_end_of_fuel = 1 << 60
-
-// Whether the model finds a way. The budget is in steps.
-fn has_a_way(drawn: Sketch, steps: Int, max_loads: Int?, budget: Int = no_end_of_fuel) -> Bool {
-  drawn.worlds(steps, max_loads).any(world => forward.can_be_done(world, budget))
-}
-
 test "no plan draws less, where depots may go anywhere outside the zones" {
   var rng = random.new(each(0..1000))
   drawn = random_sketch(edit rng)
   max_loads = each(1, 2, 3, 5, 40)
-  usual_steps = fineness / drawn.load
+  usual_steps = drawn.usual_steps()
   plan = best_plan(input.parse(drawn.file()), max_loads) catch _ {
-    expect not has_a_way(drawn, usual_steps, max_loads)
+    expect not drawn.has_a_way(usual_steps, max_loads)
     return
   }
 
   // Where a grid can hold the plan's own depots, the model has to match its cost exactly.
-  own_steps = plan.scale.to_int() else no_end_of_fuel
+  own_steps = plan.scale.to_int() else Int.max_value()
   is_on_grid = own_steps <= 5 * usual_steps
   steps = if is_on_grid { usual_steps.round_up(own_steps) } else { usual_steps }
   in_steps = plan.cost().minus(Fraction(reserve)).times(Fraction(steps))
   budget = in_steps.round(:ceiling).to_int() else panic("it's small")
-  expect not has_a_way(drawn, steps, max_loads, budget - 1)
-  if is_on_grid { expect has_a_way(drawn, steps, max_loads, budget) }
+  expect not drawn.has_a_way(steps, max_loads, budget - 1)
+  if is_on_grid { expect drawn.has_a_way(steps, max_loads, budget) }
 }

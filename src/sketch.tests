@@ -1,6 +1,7 @@
 // Traverses that are drawn in whole litres from the base. The program gets one as text, in km, and
 // a model gets it as a world, so the two share no code.
 import random
+import ./forward
 import ./search { World }
 
 pub data Span { from: Int, to: Int }
@@ -40,6 +41,18 @@ fn Sketch.forbids(self, point: Int, steps: Int) -> Bool {
   @zones.any(zone => zone.from * steps < point < zone.to * steps)
 }
 
+// The rest of the traverse, as if the base stood at `start`.
+pub fn Sketch.beyond(self, start: Int) -> Sketch {
+  zones = @zones.map(zone => Span { from: zone.from - start, to: zone.to - start })
+  Sketch {
+    load: @load,
+    goal: @goal - start,
+    caches: [0] + @caches[start + 1..],
+    zones: zones.filter(zone => zone.from >= 0),
+    climb: max(1, @climb - start),
+  }
+}
+
 fn Sketch.km(self, depth: Int) -> Int { min(depth, @climb) + 3 * max(depth - @climb, 0) }
 
 pub const reserve = 2
@@ -70,9 +83,19 @@ fn Sketch.world(self, steps: Int, max_loads: Int?) -> World {
 
 // A goal that's in a zone can't be a site on the way to others, since fuel could be left there. So
 // the tractor either turns at the goal, or goes on to a site beyond it.
-pub fn Sketch.worlds(self, steps: Int, max_loads: Int?) -> List<World> {
+fn Sketch.worlds(self, steps: Int, max_loads: Int?) -> List<World> {
   going_on = @world(steps, max_loads)
   depths = going_on.depths[..going_on.goal] + [@goal * steps]
   caches = going_on.caches[..going_on.goal] + [@caches[@goal] * steps]
   [World { ..going_on, depths, caches }, going_on]
+}
+
+// About 60 steps to a load.
+pub fn Sketch.usual_steps(self) -> Int { 60 / @load }
+
+const no_end_of_fuel = 1 << 60
+
+// Whether the forward model finds a way to the goal and home. The budget is in steps.
+pub fn Sketch.has_a_way(self, steps: Int, max_loads: Int?, budget: Int = no_end_of_fuel) -> Bool {
+  @worlds(steps, max_loads).any(world => forward.can_be_done(world, budget))
 }

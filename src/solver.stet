@@ -4,6 +4,7 @@
 // with two amounts: what's *needed* from the base's side to go on, and what's *spare* from the
 // caches farther out when the tractor comes back. A cache meets as much of the need as it can, and
 // the rest of it is spare. Where the spare fuel runs dry, the way home adds to the need.
+import ./diagnosis
 import ./fraction { Fraction, larger }
 import ./haul { haul_home }
 import ./legs { Demand, Ground, Leg, Obstacle }
@@ -20,41 +21,53 @@ pub data Solution { outward: List<Leg>, homeward: List<Leg> }
 pub fn Solution.cost(self) -> Fraction { @outward[0].needs() }
 
 pub fn solve(problem: Problem) -> Solution {
-  outward = problem.best_outward_legs()
+  outward = problem.best_outward_legs() else fail diagnosis.find_obstacle(problem)
   Solution { outward, homeward: homeward_legs(problem.ground, problem.left_behind(outward)) }
 }
 
-// A cache beyond the goal can be worth the extra way, so each is tried as the place to turn. A tie
-// goes to the nearer one. If none will do, this fails with what stood in the way of the goal
-// itself.
-fn Problem.best_outward_legs(self) -> List<Leg> {
+// The places where the tractor may turn for home, in order. A cache beyond the goal can be worth
+// the extra way.
+pub fn Problem.turns(self) -> List<Fraction> {
+  [@goal] + @caches.map(cache => cache.at).filter(at => at.is_above(@goal))
+}
+
+// A tie goes to the nearer turn.
+fn Problem.best_outward_legs(self) -> List<Leg>? {
   var best: List<Leg>? = none
-  for cache in @caches {
-    if not cache.at.is_above(@goal) { continue }
-    legs = @outward_legs(cache.at) catch Obstacle(_) { continue }
+  for turn in @turns() {
+    legs = @outward_legs(turn) catch Obstacle(_) { continue }
     if best is some(other) and not is_cheaper(legs, than: other) { continue }
     best = legs
   }
 
-  to_goal = @outward_legs(@goal) catch obstacle { return best else fail obstacle }
-  if best is some(past_goal) and is_cheaper(past_goal, than: to_goal) { past_goal } else { to_goal }
+  best
 }
 
 fn is_cheaper(outward: [Leg], than: [Leg]) -> Bool { outward[0].needs().is_below(than[0].needs()) }
+
+// What's needed to go on from a point, and what's spare there on the way back.
+pub data Outlook { at: Fraction, needed: Fraction = Fraction(0), spare: Fraction = Fraction(0) }
+
+// What the legs from `stop` have to meet. `balance` is what `haul_home` brings back to there.
+pub fn Outlook.demand(self, stop: Stock, balance: Fraction) -> Demand {
+  Demand { at: @at, amount: @needed, dry_at: stop.at.minus(balance) }
+}
+
+// The outlook from this stock, if the legs that go on from it use up `sets_out`.
+pub fn Stock.outlook(self, sets_out: Fraction, balance: Fraction) -> Outlook {
+  spare = larger(balance, Fraction(0)).plus(@amount.excess_over(sets_out))
+  Outlook { at: @at, needed: sets_out.excess_over(@amount), spare }
+}
 
 fn Problem.outward_legs(self, turn: Fraction) -> List<Leg> {
   var stops: List<Stock> = [Stock { at: Fraction(0), amount: Fraction(0) }]
   stops.append(@caches.filter(cache => not cache.at.is_above(turn)))
 
-  var last_first = List<Leg>(), at = turn, needed = Fraction(0), spare = Fraction(0)
+  var last_first = List<Leg>(), outlook = Outlook { at: turn }
   for stop in reverse stops {
-    balance = haul_home(@ground, spare, at, stop.at)
-    demand = Demand { at, amount: needed, dry_at: stop.at.minus(balance) }
-    last_first.append(@ground.work_back(stop.at, demand))
-    at_stop = last_first.last()?.needs() else Fraction(0)
-    needed = at_stop.excess_over(stop.amount)
-    spare = larger(balance, Fraction(0)).plus(stop.amount.excess_over(at_stop))
-    at = stop.at
+    balance = haul_home(@ground, outlook.spare, outlook.at, stop.at)
+    last_first.append(@ground.work_back(stop.at, outlook.demand(stop, balance)))
+    outlook = stop.outlook(last_first.last()?.needs() else Fraction(0), balance)
   }
 
   last_first.reversed()

@@ -25,3 +25,13 @@ awk 'BEGIN {
 }' > surveyed
 "$PROGRAM" surveyed > out
 grep -q '^Remaining in the tank  *101.3$' out
+
+# Finding the reason doesn't run forever either, with 200 huge caches behind a zone.
+awk 'BEGIN {
+  print "capacity 1000\ngoal 6000\nstretch 0 1000000 1\nforbid 10 1200"
+  for (i = 1; i <= 200; i++) print "cache", i * 5000, 1000000
+}' > cut_off
+code=0
+"$PROGRAM" cut_off --max-loads 5 2> err || code=$?
+[ "$code" = 1 ]
+grep -q 'no plan gets across km 10 to 1200 ' err

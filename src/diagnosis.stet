@@ -1,0 +1,101 @@
+// Finds out why there's no plan. Every point here is a depth.
+//
+// What stopped the solver isn't always the cause. It may reach the limit on loads before it comes
+// to a zone that nothing would get across, or stop at a zone only because the limit kept it from
+// bringing enough fuel back. So we work back once more, as if there were no limit. Then only a
+// *wide* zone can stop the tractor, which is one where a shuttle would burn its whole load.
+import ./fraction { Fraction, larger, smaller }
+import ./haul { haul_home }
+import ./legs { Ground, Obstacle, shuttle_gain }
+import ./solver { Outlook, Problem, Stock }
+import ./zones { Zone }
+
+// Legs are worked out up to `effort` loads, or the problem's own limit if that's higher. Past that
+// we assume the best, so a zone is only blamed if no number of loads would do.
+pub fn find_obstacle(problem: Problem, effort: Int = 100) -> Obstacle {
+  max_loads = loads_to_try(problem, max(effort, problem.ground.max_loads))
+  ground = Ground { ..problem.ground, max_loads }
+  wide = ground.zones.all.filter(zone => is_wide(ground, zone))
+  nearest = wide.first() else return :too_many_loads
+
+  // There's an outlook for each place to turn that hasn't been ruled out.
+  var turns = problem.turns(), outlooks = List<Outlook>()
+  for stop in reverse stops(problem.caches, wide) {
+    if stop.at.is_below(nearest.from) { break }
+    for turn in turns.split_off(turns.partition_point(turn => turn.is_below(stop.at))) {
+      outlooks.push(Outlook { at: turn })
+    }
+
+    begins_zone = wide.any(zone => zone.from == stop.at)
+    var next = List<Outlook>()
+    for outlook in outlooks {
+      if not (begins_zone and is_wide(ground, Zone { from: stop.at, to: outlook.at })) {
+        keep_if_useful(edit next, at_best(ground, outlook, stop))
+      } else if in_one_load(ground, outlook, stop) is some(across) {
+        keep_if_useful(edit next, across)
+      }
+    }
+
+    if next.is_empty() and turns.is_empty() {
+      return :too_wide(Zone { from: stop.at, to: smaller(outlooks[0].at, problem.goal) })
+    }
+
+    outlooks = next
+  }
+
+  :too_many_loads
+}
+
+fn is_wide(ground: Ground, zone: Zone) -> Bool {
+  not shuttle_gain(ground.load, zone.to.minus(zone.from)).is_positive()
+}
+
+// Beyond a wide zone, there's no fuel to move but one load and the caches.
+fn loads_to_try(problem: Problem, effort: Int) -> Int {
+  var fuel = problem.ground.load
+  for cache in problem.caches { fuel = fuel.plus(cache.amount) }
+  min(effort, fuel.over(problem.ground.load).round(:ceiling).to_int() else effort)
+}
+
+// Returns the caches and the zones' edges, in order.
+fn stops(caches: [Stock], zones: [Zone]) -> List<Stock> {
+  var all = copy caches
+  for zone in zones {
+    for at in [zone.from, zone.to] { all.push(Stock { at, amount: Fraction(0) }) }
+  }
+
+  all.sort_with((a, b) => a.at.is_below(b.at))
+  all
+}
+
+// Spare fuel that's too much to haul is taken to arrive whole, and legs that have too many loads to
+// need no more than they're known to.
+fn at_best(ground: Ground, outlook: Outlook, stop: Stock) -> Outlook {
+  most = ground.load.times(Fraction(ground.max_loads))
+  hauled = haul_home(ground, outlook.spare, outlook.at, stop.at)
+  balance = hauled.plus(outlook.spare.excess_over(most))
+  legs = ground.work_back(stop.at, outlook.demand(stop, balance)) catch Obstacle(_) {
+    return stop.outlook(larger(outlook.needed, most), balance)
+  }
+
+  stop.outlook(legs.last()?.needs() else outlook.needed, balance)
+}
+
+// Returns none if one load isn't enough.
+fn in_one_load(ground: Ground, outlook: Outlook, stop: Stock) -> Outlook? {
+  width = outlook.at.minus(stop.at)
+  sets_out = width.plus(outlook.needed).plus(width.excess_over(outlook.spare))
+  if sets_out.is_above(ground.load) { return none }
+  stop.outlook(sets_out, smaller(outlook.spare, ground.load).minus(width))
+}
+
+// Without this, the work would grow with the square of the number of caches.
+fn keep_if_useful(edit outlooks: List<Outlook>, take new: Outlook) {
+  if outlooks.any(other => is_as_good(other, new)) { return }
+  outlooks.retain(other => not is_as_good(new, other))
+  outlooks.push(new)
+}
+
+fn is_as_good(outlook: Outlook, other: Outlook) -> Bool {
+  not outlook.needed.is_above(other.needed) and not outlook.spare.is_below(other.spare)
+}

@@ -1,0 +1,62 @@
+import random
+import ./input
+import ./planner
+import ./sketch { Sketch, random_sketch }
+
+fn whole(number: Fraction) -> Int { "{number}".to_int() else panic("it's a whole number") }
+
+fn check_reason(drawn: Sketch, obstacle: Obstacle) {
+  steps = drawn.usual_steps()
+  match obstacle {
+    // Allowing more loads would help.
+    :too_many_loads => expect drawn.has_a_way(steps, none)
+    // No fuel at this zone's edge would be enough, with any number of loads. Past it, some would.
+    :too_wide(zone) => {
+      (from, to) = (whole(zone.from), whole(zone.to))
+      expect drawn.zones.any(each => each.from == from and min(each.to, drawn.goal) == to)
+      expect not drawn.beyond(from).has_a_way(steps, none)
+      expect to == drawn.goal or drawn.beyond(to).has_a_way(steps, none)
+    }
+  }
+}
+
+test "the reason that there's no plan is the true one" {
+  var rng = random.new(each(0..3000))
+  drawn = random_sketch(edit rng)
+  traverse = input.parse(drawn.file())
+  _ = planner.best_plan(traverse, each(1, 2, 40)) catch obstacle {
+    return check_reason(drawn, obstacle)
+  }
+}
+
+test "a zone isn't blamed for what was too much to work out" {
+  var rng = random.new(each(0..3000))
+  drawn = random_sketch(edit rng)
+  problem = planner.in_depths(input.parse(drawn.file()), 1)
+  if find_obstacle(problem, effort: each(1..=3)) is :too_wide(zone) {
+    expect not drawn.beyond(whole(zone.from)).has_a_way(drawn.usual_steps(), none)
+  }
+}
+
+fn verdict(lines: Str, max_loads: Int) -> Text {
+  traverse = input.parse("capacity 120\nstretch 0 9000 1\n{lines}")
+  _ = planner.best_plan(traverse, max_loads) catch obstacle {
+    return if obstacle is :too_wide(zone) { "{zone.from} to {zone.to}" } else { "loads" }
+  }
+
+  "a plan"
+}
+
+test "a zone isn't blamed if more loads would bring back enough to cross it" {
+  lines = "goal 200\nforbid 0 100\ncache 100 80\ncache 200 1000"
+  expect verdict(lines, 2) == "loads" and verdict(lines, 4) == "a plan"
+}
+
+test "the limit isn't blamed if a zone would still be in the way" {
+  lines = "goal 9000\nforbid 10 200" + each("", "\ncache 300 1000000000000000000000000")
+  expect verdict(lines, each(1, 50)) == "10 to 200"
+}
+
+test "the goal's zone isn't blamed if a cache beyond it would do" {
+  expect verdict("goal 290\nforbid 10 190\nforbid 200 300\ncache 300 100", 50) == "10 to 190"
+}
