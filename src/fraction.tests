@@ -27,6 +27,13 @@ test "exact text reads back" (top: u32, bottom: u16) {
   expect parse(value.exact_text()) == value
 }
 
+test "rounded text is the nearest hundredth, and is marked unless it's exact" {
+  value = Fraction(each(0..250)).over(Fraction(each(1, 3, 8, 10, 100, 200, 201)))
+  text = value.rounded_text()
+  error = number(text.trim_prefix("~")).minus(value).abs()
+  expect not error.is_above(number("1/200")) and text.starts_with("~") == not error.is_zero()
+}
+
 test "equal values are equal fractions" (top: i32, bottom: i32, factor: i32) {
   if bottom == 0 or factor == 0 { return }
   expect Fraction(Int(top) * factor).over(Fraction(Int(bottom) * factor))

@@ -8,6 +8,7 @@ import os
 import random
 import re
 import subprocess
+from collections import Counter
 from dataclasses import dataclass, replace
 from fractions import Fraction
 
@@ -20,6 +21,7 @@ class Traverse:
     stretches: list  # (from, to, rate)
     caches: list  # (km, litres)
     zones: list  # (from, to)
+    max_loads: int = 40
 
     def text(self):
         lines = [f"capacity {self.capacity}", f"reserve {self.reserve}", f"goal {self.goal}"]
@@ -50,11 +52,33 @@ def random_traverse(rng):
     return traverse
 
 
+def run_program(traverse):
+    options = ["--exact", "--max-loads", str(traverse.max_loads), "--farther", "7"]
+    return subprocess.run([os.environ["PROGRAM"], "-", *options], input=traverse.text(),
+                          capture_output=True, text=True)
+
+
+def check_reason(traverse, reason):
+    """Checks the figures in the reason that's given for there being no plan."""
+    if reason.startswith(f"no plan has at most {traverse.max_loads} loads on each leg."):
+        return
+    pattern = r"no plan gets across km (\S+) to (\S+) and home.* burns (\S+) L of a load of (\S+) L"
+    start, end, burn, load = map(Fraction, re.match(pattern, reason).groups())
+    assert load == traverse.capacity - traverse.reserve
+    assert burn == traverse.burn(start, end) >= load / 2
+
+    # It's the whole of a zone, or all of one that comes before the goal. Edges are at whole km.
+    assert start < end <= traverse.goal and not traverse.forbids(start)
+    assert end == traverse.goal or not traverse.forbids(end)
+    assert all(traverse.forbids(Fraction(n, 8)) for n in range(int(8 * start) + 1, int(8 * end)))
+    assert run_program(replace(traverse, max_loads=1000)).returncode == 1
+
+
 def printed_plan(traverse):
     """Returns the sections of the plan as lists of lines, or None if there's no plan."""
-    command = [os.environ["PROGRAM"], "-", "--exact", "--max-loads", "40", "--farther", "7"]
-    run = subprocess.run(command, input=traverse.text(), capture_output=True, text=True)
+    run = run_program(traverse)
     if run.returncode == 1 and run.stderr.startswith("depots: no plan") and not run.stdout:
+        check_reason(traverse, run.stderr.removeprefix("depots: "))
         return None
     assert run.returncode == 0, run.stderr
     return [section.splitlines() for section in run.stdout.split("\n\n")]
@@ -73,6 +97,7 @@ def follow(traverse, sections):
     stock, brought, shuttles = dict(cached), dict.fromkeys(cached, 0), dict.fromkeys(cached, 0)
     at = farthest = burned = count = 0
     tank = drawn = traverse.reserve
+    loads = Counter()
 
     for numbers, drive, *figures in rows(trip_table):
         takes, sets_out, burns, leaves, ends = map(Fraction, figures)
@@ -97,9 +122,13 @@ def follow(traverse, sections):
             shuttles[to] += bool(back)
             burned += burns
             farthest = max(farthest, to)
+            loads.update((km, to > at) for km in km_of.values() if min(at, to) <= km < max(at, to))
             at = at if back else to
 
     assert at == 0 and farthest >= traverse.goal
+    assert (farthest > traverse.goal) == ("past the goal" in summary[-1])
+    assert km_of.get("goal", traverse.goal) == traverse.goal
+    assert max(loads.values()) <= traverse.max_loads
     for _, km, *figures in rows(place_table):
         km = Fraction(km)
         assert list(map(Fraction, figures)) == [shuttles[km], cached[km], brought[km], stock[km]]
@@ -124,6 +153,8 @@ def check(traverse):
     assert (extra is None) == (longer is None)
     if longer:
         assert 0 <= Fraction(extra[1]) == follow(farther, longer) - drawn
+    else:
+        check_reason(farther, sections[-1][0].removeprefix("7 km farther: "))
     return True
 
 
@@ -132,6 +163,7 @@ for seed in range(400):
     traverse = random_traverse(random.Random(seed))
     try:
         planned += check(traverse)
+        check(replace(traverse, max_loads=1 + seed % 3))
     except AssertionError:
         print(traverse.text())
         raise
