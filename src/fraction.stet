@@ -76,8 +76,30 @@ pub fn Fraction.abs(self) -> Fraction {
 pub fn Fraction.is_zero(self) -> Bool { @numerator.is_zero() }
 pub fn Fraction.is_positive(self) -> Bool { @numerator.sign() > 0 }
 
+pub spec fn is_less(a: Fraction, b: Fraction) -> Bool {
+  opaque
+  a.top() * b.bottom() < b.top() * a.bottom()
+}
+
+pub proof fn order_is_one_way(a: Fraction, b: Fraction) {
+  about is_less(a, b)
+  claim not (is_less(a, b) and is_less(b, a))
+}
+
+// If a < b <= c, then a < c.
+pub proof fn order_carries_up(a: Fraction, b: Fraction, c: Fraction) {
+  about is_less(a, b), is_less(c, b)
+  claim if is_less(a, b) and not is_less(c, b) { is_less(a, c) }
+}
+
+// If a <= b < c, then a < c.
+pub proof fn order_carries_down(a: Fraction, b: Fraction, c: Fraction) {
+  about is_less(b, a), is_less(b, c)
+  claim if not is_less(b, a) and is_less(b, c) { is_less(a, c) }
+}
+
 pub fn Fraction.is_below(self, other: Fraction) -> Bool {
-  claim result == (@top() * other.bottom() < other.top() * @bottom())
+  claim result == is_less(self, other)
 
   @numerator.mul(other.denominator).compare(other.numerator.mul(@denominator)) < 0
 }

@@ -2,7 +2,7 @@ import ./zones { Zone, Zones }
 
 // Hauls from a depth of 1,000 with loads of 150, past a zone of that width.
 fn hauled(spare: Int, length: Int, zone_width: Int = 0, max_loads: Int = 100) -> Text {
-  var zones = Zones {}
+  var zones = Zones([])
   if zone_width > 0 {
     zones.add(Zone { from: Fraction(1000 - zone_width), to: Fraction(1000) })
   }

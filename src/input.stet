@@ -130,7 +130,7 @@ fn parse_route(entries: [Entry]) -> Route {
 }
 
 fn parse_zones(entries: [Entry]) -> Zones {
-  var forbidden = Zones {}
+  var forbidden = Zones([])
   for entry in in_order(entries, :forbid) {
     zone = Zone { from: entry.numbers[0], to: entry.numbers[1] }
     if not zone.to.is_above(zone.from) { fail entry.mistake("the zone has to end after it begins") }

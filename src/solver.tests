@@ -4,7 +4,7 @@ import ./search { World, random_world }
 import ./zones { Zone, Zones }
 
 fn open_ground(load: Int, goal: Fraction) -> Problem {
-  Problem { ground: Ground { load: Fraction(load), max_loads: 100, zones: Zones {} }, goal }
+  Problem { ground: Ground { load: Fraction(load), max_loads: 100, zones: Zones([]) }, goal }
 }
 
 // Shows each leg's end, and its number of loads.
@@ -111,13 +111,15 @@ test "a goal deep in a zone can be passed on the way to a cache" {
 fn as_problem(world: World) -> Problem {
   var problem = open_ground(world.load, Fraction(world.depths[world.goal]))
   if world.max_loads is some(limit) { problem.ground.max_loads = limit }
+  var between_sites = List<Zone>()
   for site in 1..world.depths.size {
-    problem.ground.zones.all.push(zone(world.depths[site - 1], world.depths[site]))
+    between_sites.push(zone(world.depths[site - 1], world.depths[site]))
     if world.caches[site] > 0 {
       problem.caches.push(stock(world.depths[site], world.caches[site]))
     }
   }
 
+  problem.ground.zones = Zones(between_sites)
   problem
 }
 

@@ -2,7 +2,7 @@ type Point = Int where 0 <= it <= 8
 data Span { from: Point, to: Point } where from < to
 
 test "a point is forbidden if zones cover the ground on both sides of it" (spans: List<Span>) {
-  var zones = Zones {}
+  var zones = Zones([])
   for span in spans.sorted_by(span => span.from) {
     zones.add(Zone { from: Fraction(span.from), to: Fraction(span.to) })
   }
