@@ -55,6 +55,7 @@ pub fn Ledger.new(capacity: Integer, reserve: Integer, sites: [Site], cached: [I
   claim result.capacity == capacity and result.reserve == reserve and result.sites == sites
   claim result.cached == cached and result.stocks == cached
   claim result.at == base and result.tank == reserve and result.drawn == reserve
+  claim result.burned.value() == 0
 
   if cached.any(amount => is_negative(amount)) { panic("no cache holds less than nothing") }
   Ledger {

@@ -3,11 +3,9 @@
 import big { Integer }
 import ./fraction { Fraction }
 import ./ledger { Ledger, Orders, Record, Site, base }
+import ./logbook { Run, account_for, drive_trip }
 import ./traverse { Traverse }
 import ./trips { Trip }
-
-// Some trips in a row that went just the same way.
-pub data Run { record: Record, times: Int }
 
 pub type Plan {
   // The books count in 1/scale of a litre, which makes every amount in the plan a whole number.
@@ -44,12 +42,15 @@ pub fn drive(traverse: Traverse, trips: [Trip]) -> Plan {
     every run in result.runs { is_within_limits(run.record, result.books) }
   }
 
+  // The trips that are printed can be driven as they stand, and add up to the books.
+  claim if succeeds { account_for(result.runs, result.books) }
+
   depths = site_depths(traverse, trips)
   scale = common_scale(traverse, trips, depths)
   var books = open_books(traverse, depths, scale)
   var runs = List<Run>()
   for trip in trips {
-    invariant every run in runs { is_within_limits(run.record, books) }
+    invariant account_for(runs, books)
 
     orders = Orders {
       takes: trip.takes.scaled(scale),
@@ -59,16 +60,24 @@ pub fn drive(traverse: Traverse, trips: [Trip]) -> Plan {
     }
 
     for _ in 0..trip.times {
-      invariant every run in runs { is_within_limits(run.record, books) }
+      invariant account_for(runs, books)
 
-      add_record(edit runs, books.run(orders))
+      drive_trip(edit books, edit runs, orders)
     }
   }
 
   goal = traverse.route.depth_at(traverse.goal_km)
   if runs.all(run => depths[run.record.orders.to].is_below(goal)) { fail Shortfall.missed_goal }
   if books.at != base { fail Shortfall.not_home }
+  proof runs_are_within_limits(runs, books)
   Plan { scale, books, runs }
+}
+
+proof fn runs_are_within_limits(runs: [Run], books: Ledger) {
+  require logbook.terms_of(books).can_be_driven(runs)
+  claim every run in runs { is_within_limits(run.record, books) }
+
+  if runs.size > 0 { runs_are_within_limits(runs[..runs.size - 1], books) }
 }
 
 // Returns the depths of the base, the caches and the stops, in order.
@@ -99,12 +108,4 @@ fn open_books(traverse: Traverse, depths: [Fraction], scale: Integer) -> Ledger 
   }
 
   Ledger(traverse.capacity.scaled(scale), traverse.reserve.scaled(scale), sites, cached)
-}
-
-fn add_record(edit runs: List<Run>, take record: Record) {
-  if edit runs.last() is some(run) and run.record == record {
-    run.times += 1
-  } else {
-    runs.push(Run { record, times: 1 })
-  }
 }

@@ -4,7 +4,8 @@ import unicode { Align }
 import ./fraction { Fraction }
 import ./ledger { base }
 import ./legs { Obstacle }
-import ./plan { Plan, Run }
+import ./logbook { Run }
+import ./plan { Plan }
 import ./planner
 import ./traverse { Traverse }
 
