@@ -81,6 +81,8 @@ pub spec fn is_less(a: Fraction, b: Fraction) -> Bool {
   a.top() * b.bottom() < b.top() * a.bottom()
 }
 
+pub spec fn is_same(a: Fraction, b: Fraction) -> Bool { not is_less(a, b) and not is_less(b, a) }
+
 pub proof fn order_is_one_way(a: Fraction, b: Fraction) {
   about is_less(a, b)
   claim not (is_less(a, b) and is_less(b, a))

@@ -1,7 +1,8 @@
 // Reads the text that describes a traverse. README.md has the format.
+import ./caches { Cache, Caches }
 import ./fraction { Fraction }
 import ./route { Route }
-import ./traverse { Cache, Traverse }
+import ./traverse { Traverse }
 import ./zones { Zone, Zones }
 
 // Something that's wrong with the text. It has no line if the mistake is that a line is missing.
@@ -140,8 +141,8 @@ fn parse_zones(entries: [Entry]) -> Zones {
   forbidden
 }
 
-fn parse_caches(entries: [Entry], route: Route, forbidden: Zones) -> List<Cache> {
-  var caches = List<Cache>()
+fn parse_caches(entries: [Entry], route: Route, forbidden: Zones) -> Caches {
+  var found = Caches()
   for entry in in_order(entries, :cache) {
     (km, amount) = (parse_km(entry, route), entry.numbers[1])
     if forbidden.around(km) is some(zone) {
@@ -150,14 +151,10 @@ fn parse_caches(entries: [Entry], route: Route, forbidden: Zones) -> List<Cache>
       )
     }
 
-    if edit caches.last() is some(last) and last.km == km {
-      last.amount = last.amount.plus(amount)
-    } else {
-      caches.push(Cache { km, amount })
-    }
+    if amount.is_positive() { found.add(Cache { km, amount }) }
   }
 
-  caches.filter(cache => cache.amount.is_positive())
+  found
 }
 
 // Returns an entry's first number, which has to be a point on the route other than the base.

@@ -58,7 +58,7 @@ test "zones that touch are joined, and one can't be empty" {
 
 test "caches at one point are added up, and empty ones are left out" {
   caches = parse(valid + "cache 60 5\ncache 10 1\ncache 20 0\ncache 10.0 2").caches
-  expect caches.map(cache => "{cache.km}: {cache.amount}") == ["10: 3", "60: 5"]
+  expect caches.all.map(cache => "{cache.km}: {cache.amount}") == ["10: 3", "60: 5"]
 }
 
 test "a cache has to be on the route, and outside the zones" {

@@ -2,14 +2,16 @@
 // home. Nothing else can make one, and the figures that are printed come from its books.
 import big { Integer }
 import ./fraction { Fraction }
-import ./ledger { Ledger, Orders, Record, Site, base }
-import ./logbook { Run, account_for, drive_trip }
+import ./ledger { Ledger, Orders, Record, base }
+import ./logbook { Run, account_for, drive_trip, terms_of }
+import ./survey { Point }
 import ./traverse { Traverse }
 import ./trips { Trip }
 
 pub type Plan {
   // The books count in 1/scale of a litre, which makes every amount in the plan a whole number.
   pub readonly scale: Integer,
+  pub readonly points: List<Point>,  // One for each site in the books.
   pub readonly books: Ledger,
   pub readonly runs: List<Run>,
 }
@@ -45,67 +47,59 @@ pub fn drive(traverse: Traverse, trips: [Trip]) -> Plan {
   // The trips that are printed can be driven as they stand, and add up to the books.
   claim if succeeds { account_for(result.runs, result.books) }
 
-  depths = site_depths(traverse, trips)
-  scale = common_scale(traverse, trips, depths)
-  var books = open_books(traverse, depths, scale)
+  // Each site's depth, its cache and whether it allows a depot are those of the traverse.
+  claim if succeeds {
+    survey.is_survey_of(result.points, traverse)
+      and survey.are_terms_for(
+        terms_of(result.books),
+        traverse,
+        result.points,
+        result.scale.value(),
+      )
+  }
+
+  points = survey.find_points(traverse, trips.map(trip => trip.to))
+  scale = common_scale(traverse, trips, points)
+  var books = survey.open_books(traverse, points, scale)
+  spec terms = terms_of(books)
   var runs = List<Run>()
   for trip in trips {
-    invariant account_for(runs, books)
+    invariant account_for(runs, books) and terms_of(books) == terms
 
     orders = Orders {
       takes: trip.takes.scaled(scale),
-      to: depths.partition_point(depth => depth.is_below(trip.to)),
+      to: points.partition_point(point => point.depth.is_below(trip.to)),
       leaves: trip.leaves.scaled(scale),
       comes_back: trip.comes_back,
     }
 
     for _ in 0..trip.times {
-      invariant account_for(runs, books)
+      invariant account_for(runs, books) and terms_of(books) == terms
 
       drive_trip(edit books, edit runs, orders)
     }
   }
 
   goal = traverse.route.depth_at(traverse.goal_km)
-  if runs.all(run => depths[run.record.orders.to].is_below(goal)) { fail Shortfall.missed_goal }
+  if runs.all(run => points[run.record.orders.to].depth.is_below(goal)) {
+    fail Shortfall.missed_goal
+  }
+
   if books.at != base { fail Shortfall.not_home }
   proof runs_are_within_limits(runs, books)
-  Plan { scale, books, runs }
+  Plan { scale, points, books, runs }
 }
 
 proof fn runs_are_within_limits(runs: [Run], books: Ledger) {
-  require logbook.terms_of(books).can_be_driven(runs)
+  require terms_of(books).can_be_driven(runs)
   claim every run in runs { is_within_limits(run.record, books) }
 
   if runs.size > 0 { runs_are_within_limits(runs[..runs.size - 1], books) }
 }
 
-// Returns the depths of the base, the caches and the stops, in order.
-fn site_depths(traverse: Traverse, trips: [Trip]) -> List<Fraction> {
-  var depths = trips.map(trip => trip.to)
-  depths.push(Fraction(0))
-  for cache in traverse.caches { depths.push(traverse.route.depth_at(cache.km)) }
-  depths.sort_with((a, b) => a.is_below(b))
-  depths.dedup()
-  depths
-}
-
-fn common_scale(traverse: Traverse, trips: [Trip], depths: [Fraction]) -> Integer {
+fn common_scale(traverse: Traverse, trips: [Trip], points: [Point]) -> Integer {
   var amounts: List<Fraction> = [traverse.capacity, traverse.reserve]
-  amounts.extend(depths)
-  for cache in traverse.caches { amounts.push(cache.amount) }
+  for point in points { amounts.extend([point.depth, point.cached]) }
   for trip in trips { amounts.extend([trip.takes, trip.leaves]) }
   fraction.common_denominator(amounts)
-}
-
-fn open_books(traverse: Traverse, depths: [Fraction], scale: Integer) -> Ledger {
-  var sites = List<Site>(), cached = List<Integer>()
-  for depth in depths {
-    km = traverse.route.km_at(depth)
-    allows_depot = traverse.forbidden.around(km) is none
-    sites.push(Site { depth: depth.scaled(scale), allows_depot })
-    cached.push(traverse.cached_at(km).scaled(scale))
-  }
-
-  Ledger(traverse.capacity.scaled(scale), traverse.reserve.scaled(scale), sites, cached)
 }

@@ -22,6 +22,6 @@ pub fn in_depths(traverse: Traverse, max_loads: Int) -> Problem {
 
   ground = Ground { load: traverse.load(), max_loads, zones: Zones(all) }
   caches =
-    traverse.caches.map(cache => Stock { at: route.depth_at(cache.km), amount: cache.amount })
+    traverse.caches.all.map(cache => Stock { at: route.depth_at(cache.km), amount: cache.amount })
   Problem { ground, goal: route.depth_at(traverse.goal_km), caches }
 }

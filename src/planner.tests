@@ -77,11 +77,11 @@ test "the ledger accepts every plan, and no fuel is wasted" {
 
 test "lifting the zones or adding to a cache never costs fuel" {
   var rng = random.new(each(0..300))
-  traverse = input.parse(random_text(edit rng))
+  text = random_text(edit rng)
+  traverse = input.parse(text)
   expect is_no_dearer(Traverse { ..traverse, forbidden: Zones([]) }, than: traverse)
-  for index in 0..traverse.caches.size {
-    var richer = copy traverse
-    richer.caches[index].amount = richer.caches[index].amount.plus(Fraction(1 + rng.below(50)))
+  for cache in traverse.caches.all {
+    richer = input.parse("{text}cache {cache.km} {1 + rng.below(50)}")
     expect is_no_dearer(richer, than: traverse)
   }
 }

@@ -1,0 +1,41 @@
+// The fuel that already lies along the route.
+import ./fraction { Fraction, is_less, is_same }
+
+pub data Cache { km: Fraction, amount: Fraction }
+
+pub type Caches { pub readonly all: List<Cache> }
+  // They're in order, with at most one at each point.
+  claim every index, later in @all {
+    every earlier in 0..index { is_less(@all[earlier].km, later.km) }
+  }
+
+// Whether `amount` is what lies at that km.
+pub spec fn Caches.hold(self, km: Fraction, amount: Fraction) -> Bool {
+  opaque
+  (every cache in @all {
+    if is_same(cache.km, km) { amount == cache.amount }
+  }) and (amount.top() == 0 or any cache in @all { is_same(cache.km, km) })
+}
+
+pub fn Caches.new() -> Caches { Caches { all: [] } }
+
+// Adds a cache that's no nearer than the others. Two at the same km become one.
+pub fn Caches.add(edit self, cache: Cache) {
+  require @all.is_empty() or not cache.km.is_below(@all[@all.size - 1].km)
+
+  if edit @all.last() is some(last) and not last.km.is_below(cache.km) {
+    last.amount = last.amount.plus(cache.amount)
+  } else {
+    @all.push(cache)
+  }
+}
+
+pub fn Caches.amount_at(self, km: Fraction) -> Fraction {
+  claim @hold(km, result)
+
+  passed = @all.partition_point(cache => cache.km.is_below(km))
+  prove passed == 0 or is_less(@all[passed - 1].km, km)
+  prove passed == @all.size or not is_less(@all[passed].km, km)
+  next = @all.get(passed) else return Fraction(0)
+  if next.km.is_above(km) { Fraction(0) } else { next.amount }
+}
