@@ -1,7 +1,7 @@
 // A plan is a list of trips that has been driven through the ledger, from the base to the goal and
 // home. Nothing else can make one, and the figures that are printed come from its books.
 import big { Integer }
-import ./fraction { Fraction }
+import ./fraction { Fraction, is_less }
 import ./ledger { Ledger, Orders, Record, base }
 import ./logbook { Run, account_for, drive_trip, terms_of }
 import ./survey { Point }
@@ -19,7 +19,11 @@ pub type Plan {
 pub fn Plan.litres(self, units: Integer) -> Fraction { fraction.ratio(units, @scale) }
 
 // The litres that are drawn from the base, including the reserve.
-pub fn Plan.cost(self) -> Fraction { @litres(@books.drawn) }
+pub fn Plan.cost(self) -> Fraction {
+  claim result.equals(@books.drawn.value(), @scale.value())
+
+  @litres(@books.drawn)
+}
 
 pub fn Plan.trip_count(self) -> Int { @runs.sum(run => run.times) }
 
@@ -28,6 +32,23 @@ pub type Shortfall = missed_goal | not_home
 
 pub spec fn is_within_limits(record: Record, books: Ledger) -> Bool {
   books.reserve.value() <= record.ends.value() <= record.sets_out.value() <= books.capacity.value()
+}
+
+// Rules 1 to 6 of NOTES.md.
+pub spec fn Plan.is_for(self, traverse: Traverse) -> Bool {
+  // Each site's depth, its cache and whether it allows a depot are those of the traverse.
+  has_true_sites = @scale.value() > 0
+    and survey.is_survey_of(@points, traverse)
+    and survey.are_terms_for(terms_of(@books), traverse, @points, @scale.value())
+
+  has_true_sites
+    and account_for(@runs, @books)
+    and (any run in @runs { gets_to(run, @points, traverse.goal_km) })
+    and @books.at == base
+}
+
+pub spec fn gets_to(run: Run, points: [Point], km: Fraction) -> Bool {
+  points.get(run.record.orders.to) is some(point) and not is_less(point.km, km)
 }
 
 pub fn drive(traverse: Traverse, trips: [Trip]) -> Plan {
@@ -44,19 +65,7 @@ pub fn drive(traverse: Traverse, trips: [Trip]) -> Plan {
     every run in result.runs { is_within_limits(run.record, result.books) }
   }
 
-  // The trips that are printed can be driven as they stand, and add up to the books.
-  claim if succeeds { account_for(result.runs, result.books) }
-
-  // Each site's depth, its cache and whether it allows a depot are those of the traverse.
-  claim if succeeds {
-    survey.is_survey_of(result.points, traverse)
-      and survey.are_terms_for(
-        terms_of(result.books),
-        traverse,
-        result.points,
-        result.scale.value(),
-      )
-  }
+  claim if succeeds { result.is_for(traverse) }
 
   points = survey.find_points(traverse, trips.map(trip => trip.to))
   scale = common_scale(traverse, trips, points)
@@ -80,8 +89,7 @@ pub fn drive(traverse: Traverse, trips: [Trip]) -> Plan {
     }
   }
 
-  goal = traverse.route.depth_at(traverse.goal_km)
-  if runs.all(run => points[run.record.orders.to].depth.is_below(goal)) {
+  if runs.all(run => points[run.record.orders.to].km.is_below(traverse.goal_km)) {
     fail Shortfall.missed_goal
   }
 

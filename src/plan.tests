@@ -40,3 +40,12 @@ test "fuel may be left at the edge of a zone, but not inside it" {
     one_way("0", "0"),
   ]) fails Breach.forbidden_depot
 }
+
+test "a cache is counted once, however many trips stop at it" {
+  traverse = input.parse(short_way + "cache 10 15\ncache 15 7")
+  there = [one_way("25", "20"), one_way("10", "20")]
+  expect drive(traverse, there + [one_way("5.01", "0")]) fails Breach.not_in_depot
+
+  plan = drive(traverse, there + [one_way("5", "0")])
+  expect plan.points.map(point => "{point.km}: {point.cached}") == ["0: 0", "10: 15", "15: 7"]
+}

@@ -8,6 +8,8 @@ import ./zones { Zone, Zones }
 
 // Fails with a `legs.Obstacle` if there's no plan.
 pub fn best_plan(traverse: Traverse, max_loads: Int) -> Plan {
+  claim if succeeds { result.is_for(traverse) }
+
   solution = solver.solve(in_depths(traverse, max_loads))
   proposed = trips.schedule(solution.outward + solution.homeward, traverse.load())
   plan.drive(traverse, proposed) catch broken { panic("the solver's plan was refused: {broken}") }

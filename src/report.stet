@@ -24,14 +24,16 @@ type Place { name: Text, km: Fraction, shuttles: Int = 0, laid: Integer = Intege
 type Report { plan: read Plan, places: List<Place>, notation: Notation }
 
 pub fn describe(traverse: Traverse, plan: Plan, notation: Notation) -> Text {
+  proved require plan.is_for(traverse)
+
   report = Report { plan, places: places(traverse, plan), notation }
   [report.summary(traverse), report.place_table(), report.trip_table(), report.account()].join("\n")
 }
 
 fn places(traverse: Traverse, plan: Plan) -> List<Place> {
   var all = List<Place>(), caches = 0, depots = 0
-  for index, site in plan.books.sites {
-    km = traverse.route.km_at(plan.litres(site.depth))
+  for index, point in plan.points {
+    km = point.km
     if index == base {
       all.push(Place { name: "base", km })
     } else if km == traverse.goal_km {
