@@ -22,6 +22,13 @@ pub fn Caches.new() -> Caches { Caches { all: [] } }
 // Adds a cache that's no nearer than the others. Two at the same km become one.
 pub fn Caches.add(edit self, cache: Cache) {
   require @all.is_empty() or not cache.km.is_below(@all[@all.size - 1].km)
+  spec before = old @all
+  claim if before.last() is some(was) and is_same(was.km, cache.km) {
+    @all
+      == before[..before.size - 1] + [Cache { km: was.km, amount: was.amount.plus(cache.amount) }]
+  } else {
+    @all == before + [cache]
+  }
 
   if edit @all.last() is some(last) and not last.km.is_below(cache.km) {
     last.amount = last.amount.plus(cache.amount)

@@ -1,6 +1,6 @@
 // Reads the text that describes a traverse. README.md has the format.
 import ./caches { Cache, Caches }
-import ./fraction { Fraction }
+import ./fraction { Fraction, is_less }
 import ./route { Route }
 import ./traverse { Traverse }
 import ./zones { Zone, Zones }
@@ -71,6 +71,10 @@ fn parse_entry(line: Int, name: Str, operands: [Str]) -> Entry {
 
 // Returns the entries that have this keyword, in the order of their first numbers.
 fn in_order(entries: [Entry], keyword: Keyword) -> List<Entry> {
+  claim every entry in entries {
+    if entry.keyword == keyword { result.has(entry) }
+  }
+
   var found = entries.filter(entry => entry.keyword == keyword)
   found.sort_with((a, b) => a.numbers[0].is_below(b.numbers[0]))
   found
@@ -108,9 +112,22 @@ fn parse_reserve(entries: [Entry], capacity: Fraction) -> Fraction {
   entry.numbers[0]
 }
 
+spec fn Entry.is_stretch_of(self, route: Route) -> Bool {
+  @numbers is [from, to, rate, ..] and route.has_stretch(from, to, rate)
+}
+
 fn parse_route(entries: [Entry]) -> Route {
+  claim if succeeds {
+    every entry in entries {
+      if entry.keyword == :stretch { entry.is_stretch_of(result) }
+    }
+  }
+
   var route = Route()
-  for entry in in_order(entries, :stretch) {
+  lines = in_order(entries, :stretch)
+  for index, entry in lines {
+    invariant every done in 0..index { lines[done].is_stretch_of(route) }
+
     (from, to, rate) = (entry.numbers[0], entry.numbers[1], entry.numbers[2])
     if not to.is_above(from) { fail entry.mistake("the stretch has to end after it begins") }
     if rate.is_zero() { fail entry.mistake("the burn rate has to be more than 0") }
@@ -130,9 +147,24 @@ fn parse_route(entries: [Entry]) -> Route {
   route
 }
 
+spec fn Entry.is_zone_of(self, forbidden: Zones) -> Bool {
+  @numbers is [from, to, ..] and every km: Fraction {
+    if is_less(from, km) and is_less(km, to) { forbidden.forbid(km) }
+  }
+}
+
 fn parse_zones(entries: [Entry]) -> Zones {
+  claim if succeeds {
+    every entry in entries {
+      if entry.keyword == :forbid { entry.is_zone_of(result) }
+    }
+  }
+
   var forbidden = Zones([])
-  for entry in in_order(entries, :forbid) {
+  lines = in_order(entries, :forbid)
+  for index, entry in lines {
+    invariant every done in 0..index { lines[done].is_zone_of(forbidden) }
+
     zone = Zone { from: entry.numbers[0], to: entry.numbers[1] }
     if not zone.to.is_above(zone.from) { fail entry.mistake("the zone has to end after it begins") }
     forbidden.add(zone)

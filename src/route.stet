@@ -5,7 +5,7 @@
 // the program can work in depths, and forget the stretches.
 part proofs/route
 
-import ./fraction { Fraction, is_less }
+import ./fraction { Fraction, is_less, is_same }
 
 // The point where a stretch begins, and the litres that it burns in each km.
 pub data Marker { km: Fraction, depth: Fraction, rate: Fraction }
@@ -69,6 +69,15 @@ pub spec fn Route.has_depth(self, km: Fraction, depth: Fraction) -> Bool {
   any index, marker in @markers { @is_in_stretch(km, index) and marker.leads_to(km, depth) }
 }
 
+pub spec fn Route.end_of(self, index: Int) -> Fraction { @markers.get(index + 1)?.km else @end_km }
+
+pub spec fn Route.has_stretch(self, from: Fraction, to: Fraction, rate: Fraction) -> Bool {
+  opaque
+  any index, marker in @markers {
+    is_same(marker.km, from) and @end_of(index) == to and marker.rate == rate
+  }
+}
+
 pub fn Route.new() -> Route {
   claim result.markers.is_empty()
 
@@ -83,6 +92,7 @@ pub fn Route.extend(edit self, to_km: Fraction, rate: Fraction) {
     and added.km == old @end_km
     and added.rate == rate
     and @markers == old @markers + [added]
+  claim @has_stretch(old @end_km, to_km, rate)
 
   var depth = Fraction(0)
   if @markers.last() is some(last) {
