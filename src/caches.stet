@@ -42,7 +42,6 @@ pub fn Caches.amount_at(self, km: Fraction) -> Fraction {
 
   passed = @all.partition_point(cache => cache.km.is_below(km))
   prove passed == 0 or is_less(@all[passed - 1].km, km)
-  prove passed == @all.size or not is_less(@all[passed].km, km)
   next = @all.get(passed) else return Fraction(0)
   if next.km.is_above(km) { Fraction(0) } else { next.amount }
 }

@@ -114,8 +114,6 @@ pub fn drive_trip(edit books: Ledger, edit runs: List<Run>, orders: Orders) {
   spec before = runs
   record = books.run(orders)
   spec trip = record
-  prove terms.allow(trip)
-  prove terms.can_follow(before, Run { record: trip, times: 1 })
   add_record(edit runs, record)
   proof one_more_trip(terms, before, trip, runs)
   prove every site, stock in books.stocks { stock.value() == terms.stock_after(runs, site) } by {

@@ -73,6 +73,7 @@ pub fn drive(traverse: Traverse, trips: [Trip]) -> Plan {
   spec terms = terms_of(books)
   var runs = List<Run>()
   for trip in trips {
+    // The runs so far explain the books, whose terms are still those that were surveyed.
     invariant account_for(runs, books) and terms_of(books) == terms
 
     orders = Orders {
@@ -83,6 +84,7 @@ pub fn drive(traverse: Traverse, trips: [Trip]) -> Plan {
     }
 
     for _ in 0..trip.times {
+      // That holds after each single trip too.
       invariant account_for(runs, books) and terms_of(books) == terms
 
       drive_trip(edit books, edit runs, orders)

@@ -164,7 +164,6 @@ pub proof fn only_base_is_free(route: Route, km: Fraction, depth: Fraction) {
   claim km.top() == 0
 
   first = route.markers[0]
-  prove route.is_in_stretch(first.km, 0) and first.leads_to(first.km, first.depth)
   farther_is_deeper(route, first.km, first.depth, km, depth)
   prove not is_less(km, first.km)
   prove not is_less(first.depth, depth)

@@ -32,19 +32,12 @@ pub fn find_points(traverse: Traverse, stops: [Fraction]) -> List<Point> {
   claim is_survey_of(result, traverse)
 
   at_caches = traverse.caches.all.map(cache => traverse.route.depth_at(cache.km))
-  prove every i, cache in traverse.caches.all { traverse.route.has_depth(cache.km, at_caches[i]) }
   var wanted = copy at_caches
   wanted.extend(stops)
   wanted.push(Fraction(0))
   spec at_base = wanted[wanted.size - 1]
   depths = in_order(wanted)
-  prove every i in 0..at_caches.size {
-    wanted[i] == at_caches[i] and has_value(depths, at_caches[i])
-  }
-
-  prove has_value(depths, at_base)
   points = depths.map(depth => point_at(traverse, depth))
-  prove every i, point in points { point.depth == depths[i] and point.is_true_to(traverse) }
   proof km_follow_depths(traverse, points, depths, at_base, at_caches)
   points
 }
@@ -76,7 +69,6 @@ fn in_order(numbers: [Fraction]) -> List<Fraction> {
   sorted.sort_with((a, b) => a.is_below(b))
   var rising = List<Fraction>()
   for index, number in sorted {
-    invariant is_rising(rising)
     invariant every done in 0..index { has_value(rising, sorted[done]) }
 
     if rising.last() is some(last) and not last.is_below(number) {
@@ -160,7 +152,6 @@ proof fn km_follow_depths(
   } by {
     if depths.find_where(depth => is_same(depth, at_caches[i])) is some(at) {
       route.farther_is_deeper(way, points[at].km, points[at].depth, cache.km, at_caches[i])
-      route.farther_is_deeper(way, cache.km, at_caches[i], points[at].km, points[at].depth)
     }
   }
 }

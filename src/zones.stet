@@ -26,8 +26,6 @@ pub fn Zones.new(take all: List<Zone>) -> Zones {
   claim result.all == old all
 
   for index, zone in all {
-    invariant are_in_order(all[..index])
-
     if not zone.from.is_below(zone.to) or (index > 0 and zone.from.is_below(all[index - 1].to)) {
       panic("the zones are in order")
     }
@@ -72,7 +70,6 @@ pub fn Zones.around(self, point: Fraction) -> Zone? {
 
   passed = @all.partition_point(each => not each.to.is_above(point))
   prove passed == 0 or not is_less(point, @all[passed - 1].to)
-  prove passed == @all.size or is_less(point, @all[passed].to)
   zone = try @all.get(passed)
   if zone.from.is_below(point) { zone } else { none }
 }

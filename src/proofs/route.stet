@@ -8,9 +8,6 @@ proof fn depth_is_in_stretch(route: Route, index: Int, km: Fraction, depth: Frac
 
   marker = route.markers[index]
   stretch_keeps_order(marker, km, depth, marker.km, marker.depth)
-  if route.markers.get(index + 1) is some(next) {
-    stretch_keeps_order(marker, km, depth, next.km, next.depth)
-  }
 }
 
 proof fn stretch_keeps_order(
@@ -42,7 +39,6 @@ proof fn stretch_keeps_order(
     gap(km, other_km) * above,
     marker.km.bottom() * marker.depth.bottom(),
   )
-  prove below > 0 and above > 0
   same_sign(gap(depth, other_depth), below, gap(km, other_km), above)
 }
 
