@@ -60,3 +60,8 @@ test "the limit isn't blamed if a zone would still be in the way" {
 test "the goal's zone isn't blamed if a cache beyond it would do" {
   expect verdict("goal 290\nforbid 10 190\nforbid 200 300\ncache 300 100", 50) == "10 to 190"
 }
+
+test "only one load comes back across a wide zone, to help with the next" {
+  lines = "goal 161\nforbid 0 100\nforbid 101 161\ncache 161 1000\ncache 100 "
+  expect verdict(lines + "81", 50) == "0 to 100" and verdict(lines + "82", 50) == "a plan"
+}

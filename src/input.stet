@@ -167,6 +167,8 @@ fn parse_zones(entries: [Entry]) -> Zones {
 
     zone = Zone { from: entry.numbers[0], to: entry.numbers[1] }
     if not zone.to.is_above(zone.from) { fail entry.mistake("the zone has to end after it begins") }
+
+    // allow(slow-guard): its only loop is over the digits of two numbers.
     forbidden.add(zone)
   }
 
@@ -183,6 +185,7 @@ fn parse_caches(entries: [Entry], route: Route, forbidden: Zones) -> Caches {
       )
     }
 
+    // allow(slow-guard): its only loop is over the digits of two numbers.
     if amount.is_positive() { found.add(Cache { km, amount }) }
   }
 
