@@ -83,25 +83,44 @@ It exits with 0 if it printed a plan, 1 if there's no plan, and 2 if the file or
 
 ## How sure it is
 **Checked on every run.** The solver isn't proved. Instead, every trip that it proposes is driven
-through a ledger (src/ledger.stet) before anything is printed, and the figures come from that
-ledger. A plan that the ledger refuses, or that misses the goal or doesn't end at home, stops the
-program.
+through a ledger before anything is printed, and the figures come from that ledger. A plan that
+fails the check stops the program.
 
-**Proved,** of the ledger, for any trips at all:
+**Proved,** of any plan that passes the check (`Plan.is_for` in src/plan.stet):
 - The tractor never carries more than the stated capacity, or dips into the stated reserve.
-- No trip takes more from a depot than was cached or left there, less what has been taken.
-- Fuel drawn, from the base and the caches, equals fuel burned plus fuel remaining, exactly.
-- No fuel is left at a site that's marked as forbidden.
-- A trip that keeps these rules is never refused.
+- No trip takes more from a depot than was cached or left there by then, less what has been taken.
+  That holds for each trip in a row such as `1-3`.
+- Each trip starts where the one before it ended, with what that left in the tank, and burns what
+  the route's stretches say.
+- The rows, with their counts, add up to the fuel that's drawn, burned and left at each place. Fuel
+  drawn, from the base and the caches, equals fuel burned plus fuel remaining, exactly.
+- Each of the traverse's caches is counted once, at its own km, and there are no others.
+- No fuel is left inside a forbidden zone.
+- The tractor starts at km 0, gets at least as far as the goal, and ends at km 0.
 
-Adding, subtracting, multiplying, dividing and comparing fractions are also proved to be exact.
+It's also proved that:
+- Only a plan that has passed the check for this traverse is put into the tables.
+- The ledger never refuses a trip that keeps the rules.
+- Once its numbers have been read, each `stretch` line is in the route with its rate, and the whole
+  of each `forbid` line is forbidden.
+- Adding, subtracting, multiplying and dividing fractions are exact, and so is finding the smaller.
+
+The proofs begin with the numbers that were read, and stop at the numbers that are to be printed.
+They don't say that the program never panics, or that it finishes.
 
 **Only tested:**
-- That no plan draws less, and that there's no plan when it says so. The solver is compared with a
-  search of every way to drive in over a thousand small worlds, and with the known answer for open
-  ground.
-- Reading the file, telling the ledger each site's distance, cache and zone, and the printing.
-  test/follow_the_plan.py follows hundreds of printed plans with arithmetic of its own, and checks
-  the cost of going farther.
+- That the solver's plans pass the check, and keep to `--max-loads`.
+- That no plan draws less, and that there's no plan when it says so. The solver is compared with:
+  - a search of every way to drive, in over a thousand small worlds with a few sites for depots,
+    with and without a tight limit on loads.
+  - a model that works forward from the base, on 1,000 drawn traverses at five limits each. It may
+    lay a depot at any point outside the zones, on a grid of about 1/60 of a load or finer, so it
+    could miss a saving that's too small for that grid.
+  - the known answer for open ground.
+- That the reason given for there being no plan is the true one, against that model on 3,000 drawn
+  traverses. NOTES.md says how very large caches can blur it.
+- The rest of reading the file, the printing and rounding, the columns "Shuttles to it" and "Is
+  brought", and the cost of going farther. test/follow_the_plan.py follows hundreds of printed plans
+  with arithmetic of its own.
 
 NOTES.md has the open questions, and the smaller rules.
