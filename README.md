@@ -103,7 +103,8 @@ It's also proved that:
 - The ledger never refuses a trip that keeps the rules.
 - Once its numbers have been read, each `stretch` line is in the route with its rate, and the whole
   of each `forbid` line is forbidden.
-- Adding, subtracting, multiplying and dividing fractions are exact, and so is finding the smaller.
+- Adding, subtracting, multiplying and dividing fractions are exact, and so is telling whether one
+  is below another.
 
 The proofs begin with the numbers that were read, and stop at the numbers that are to be printed.
 They don't say that the program never panics, or that it finishes.

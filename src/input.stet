@@ -27,6 +27,13 @@ type Entry { line: Int, keyword: Keyword, numbers: List<Fraction> }
 fn Entry.mistake(self, problem: Str) -> Mistake { Mistake { line: @line, problem } }
 
 pub fn parse(text: Str) -> Traverse {
+  claim if succeeds and parse_entries(text) returns lines {
+    every entry in lines {
+      (if entry.keyword == :stretch { entry.is_stretch_of(result.route) })
+        and (if entry.keyword == :forbid { entry.is_zone_of(result.forbidden) })
+    }
+  }
+
   entries = parse_entries(text)
   capacity = parse_capacity(entries)
   reserve = parse_reserve(entries, capacity)
