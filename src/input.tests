@@ -17,6 +17,11 @@ test "lines come in any order, with comments and blank lines" {
   expect traverse.route.depth_at(traverse.goal_km) == number("30")
 }
 
+test "a comment ends at a carriage return" {
+  forbidden = parse(valid + "# crevasses\rforbid 10 20\r").forbidden
+  expect forbidden.all.map(zone => "{zone.from}-{zone.to}") == ["10-20"]
+}
+
 test "there's no reserve unless one is stated" { expect parse(valid).reserve.is_zero() }
 
 test "a line that can't be read" {
