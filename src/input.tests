@@ -1,4 +1,6 @@
+import random
 import ./helpers { number }
+import ./sketch { random_sketch }
 
 const valid = "capacity 100\ngoal 50\nstretch 0 60 2\n"
 
@@ -20,6 +22,19 @@ test "lines come in any order, with comments and blank lines" {
 test "a comment ends at a carriage return" {
   forbidden = parse(valid + "# crevasses\rforbid 10 20\r").forbidden
   expect forbidden.all.map(zone => "{zone.from}-{zone.to}") == ["10-20"]
+}
+
+test "however the lines end, each is read and counted" {
+  var rng = random.new(each(0..200))
+  plain = random_sketch(edit rng).file()
+  ends = ["\n", "\r\n", "\r", "\u{85}", "\u{2028}", "\u{2029}"]
+  var mixed = ""
+  for line in plain.lines() {
+    mixed.add(line + ["", " # a comment"][rng.below(2)] + ends[rng.below(ends.size)])
+  }
+
+  expect parse(mixed) == parse(plain)
+  expect complaint(mixed + "tank 5") == complaint(plain + "tank 5")
 }
 
 test "there's no reserve unless one is stated" { expect parse(valid).reserve.is_zero() }
