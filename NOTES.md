@@ -28,6 +28,7 @@
   the base, and what isn't needed stays in its cache.
 - A depot may stand on the very edge of a zone. Zones that touch or overlap are one zone, so none
   stands where two meet. The goal may be in a zone.
+- A line, and so a comment, ends at LF, CR LF, CR, or Unicode's NEL, LS or PS. They may be mixed.
 - Caches at the same km are added up. A cache or a goal at km 0 is refused, as is a burn rate of 0.
 - The cost of going farther compares two whole plans from the base. It isn't the cost of changing
   one's mind on the way. Past the last stretch it assumes that stretch's rate, and says so.

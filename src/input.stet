@@ -46,13 +46,21 @@ pub fn parse(text: Str) -> Traverse {
 
 fn parse_entries(text: Str) -> List<Entry> {
   var entries = List<Entry>()
-  for index, line in text.trim_prefix("\u{feff}").lines() {
+  plain = with_plain_line_ends(text.trim_prefix("\u{feff}"))
+  for index, line in plain.lines() {
     (content, _comment) = line.cut('#')
     words = content.words().list()
     if not words.is_empty() { entries.push(parse_entry(index + 1, words[0], words[1..])) }
   }
 
   entries
+}
+
+// A comment runs to the end of its line, so an end that we missed would hide the lines after it.
+fn with_plain_line_ends(text: Str) -> Text {
+  var plain = text.replace("\r\n", "\n")
+  for end in ["\r", "\u{85}", "\u{2028}", "\u{2029}"] { plain = plain.replace(end, "\n") }
+  plain
 }
 
 fn parse_entry(line: Int, name: Str, operands: [Str]) -> Entry {
