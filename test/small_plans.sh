@@ -1,0 +1,21 @@
+#!/bin/sh
+# A small plan comes quickly, whatever else is in the file and however many loads are allowed. Each
+# of these takes well under a second.
+set -e
+
+snowmobile='capacity 100
+reserve 10
+stretch 0 3000 0.35'
+
+# The file lists every cache on a long route, and two stations.
+{
+  printf '%s\ngoal 100\ncache 1300 1700000\ncache 2900 500000\n' "$snowmobile"
+  awk 'BEGIN { for (i = 1; i <= 300; i++) print "cache", i * 10, 20 }'
+} > every_cache
+timeout 10 "$PROGRAM" every_cache > out
+grep -q '^To km 100 and home takes 13.5 L from the base, in 20 trips' out
+
+# There's a station far beyond the goal.
+printf '%s\ngoal 100\ncache 1600 1700000\n' "$snowmobile" > far_station
+timeout 10 "$PROGRAM" far_station --max-loads 20000 > out
+grep -q '^To km 100 and home takes 80 L from the base, in 2 trips' out
