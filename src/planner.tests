@@ -1,5 +1,6 @@
 import random
-import ./fraction { Fraction }
+import ./caches { Cache, Caches }
+import ./fraction { Fraction, larger }
 import ./helpers { number }
 import ./input
 import ./sketch { random_sketch, reserve }
@@ -111,4 +112,32 @@ test "no plan draws less, where depots may go anywhere outside the zones" {
   budget = in_steps.round(:ceiling).to_int() else panic("it's small")
   expect not drawn.has_a_way(steps, max_loads, budget - 1)
   if is_on_grid { expect drawn.has_a_way(steps, max_loads, budget) }
+}
+
+// With this limit, any work that goes on until the limit stops it never ends.
+const no_limit = 4_000_000_000
+
+// Draws a traverse that has a small plan, even without its caches.
+fn with_small_plan(edit rng: random.Rng) -> Traverse? {
+  traverse = input.parse(random_sketch(edit rng).file())
+  _ = best_plan(Traverse { ..traverse, caches: Caches() }, 20) catch _ { return none }
+  traverse
+}
+
+test "caches that aren't worth the way change nothing, and take no time" {
+  var rng = random.new(each(0..200))
+  var traverse = with_small_plan(edit rng) else return
+  least = best_plan(traverse, no_limit).cost()
+
+  // Out here, 3 km burn a litre. The small caches would get the tractor out but not back, and the
+  // large ones are far out of its reach.
+  var km = larger(traverse.route.end_km, traverse.forbidden.all.last()?.to else Fraction(0))
+  for (count, apart, amount) in [(rng.below(500), 3, 1), (rng.below(5), 100_000, 1 << 60)] {
+    for _ in 0..count {
+      km = km.plus(Fraction(apart))
+      traverse.caches.add(Cache { km, amount: Fraction(amount) })
+    }
+  }
+
+  expect best_plan(traverse, no_limit).cost() == least
 }
