@@ -7,14 +7,16 @@
 import ./fraction { Fraction, larger, smaller }
 import ./haul { haul_home }
 import ./legs { Ground, Obstacle, shuttle_gain }
-import ./solver { Outlook, Problem, Stock }
+import ./solver { Outlook, Problem, Stock, total }
 import ./zones { Zone }
 
 // Legs are worked out up to `effort` loads, or the problem's own limit if that's higher. Past that
 // we assume the best, so a zone is only blamed if no number of loads would do.
 pub fn find_obstacle(problem: Problem, effort: Int = 100) -> Obstacle {
-  max_loads = loads_to_try(problem, max(effort, problem.ground.max_loads))
-  ground = Ground { ..problem.ground, max_loads }
+  // Beyond a wide zone, there's no fuel to move but one load and the caches.
+  fuel = problem.ground.load.plus(total(problem.caches))
+  max_loads = max(effort, problem.ground.max_loads)
+  ground = Ground { ..problem.ground, max_loads }.limited_to(fuel)
   wide = ground.zones.all.filter(zone => is_wide(ground, zone))
   nearest = wide.first() else return :too_many_loads
 
@@ -48,13 +50,6 @@ pub fn find_obstacle(problem: Problem, effort: Int = 100) -> Obstacle {
 
 fn is_wide(ground: Ground, zone: Zone) -> Bool {
   not shuttle_gain(ground.load, zone.to.minus(zone.from)).is_positive()
-}
-
-// Beyond a wide zone, there's no fuel to move but one load and the caches.
-fn loads_to_try(problem: Problem, effort: Int) -> Int {
-  var fuel = problem.ground.load
-  for cache in problem.caches { fuel = fuel.plus(cache.amount) }
-  min(effort, fuel.over(problem.ground.load).round(:ceiling).to_int() else effort)
 }
 
 // Returns the caches and the zones' edges, in order.

@@ -31,6 +31,12 @@ pub fn shuttle_gain(load: Fraction, length: Fraction) -> Fraction {
 // What limits a leg.
 pub data Ground { load: Fraction, max_loads: Int, zones: Zones }
 
+// Allows no more loads than it takes to hold that much fuel.
+pub fn Ground.limited_to(self, fuel: Fraction) -> Ground {
+  loads = fuel.over(@load).round(:ceiling).to_int() else @max_loads
+  Ground { ..self, max_loads: min(loads, @max_loads) }
+}
+
 // The reason that there's no plan.
 pub type Obstacle =
   | too_many_loads

@@ -18,32 +18,69 @@ pub data Problem { ground: Ground, goal: Fraction, caches: List<Stock> = [] }
 pub data Solution { outward: List<Leg>, homeward: List<Leg> }
 
 // The fuel that's drawn from the base, apart from the reserve.
-pub fn Solution.cost(self) -> Fraction { @outward[0].needs() }
+pub fn Solution.cost(self) -> Fraction { cost_of(@outward) }
+
+fn cost_of(outward: [Leg]) -> Fraction { outward[0].needs() }
 
 pub fn solve(problem: Problem) -> Solution {
   outward = problem.best_outward_legs() else fail diagnosis.find_obstacle(problem)
   Solution { outward, homeward: homeward_legs(problem.ground, problem.left_behind(outward)) }
 }
 
-// The places where the tractor may turn for home, in order. A cache beyond the goal can be worth
-// the extra way.
+// The places where it may be best to turn for home, in order. Going on from one of them can only
+// pay if the caches on the way hold more than it burns to get there and back.
 pub fn Problem.turns(self) -> List<Fraction> {
-  [@goal] + @caches.map(cache => cache.at).filter(at => at.is_above(@goal))
+  var turns: List<Fraction> = [@goal], found = Fraction(0)
+  for cache in @caches.filter(cache => cache.at.is_above(@goal)) {
+    found = found.plus(cache.amount)
+    if found.is_above(cache.at.minus(turns[turns.size - 1]).times(Fraction(2))) {
+      turns.push(cache.at)
+      found = Fraction(0)
+    }
+  }
+
+  turns
 }
 
 // A tie goes to the nearer turn.
 fn Problem.best_outward_legs(self) -> List<Leg>? {
   var best: List<Leg>? = none
   for turn in @turns() {
-    legs = @outward_legs(turn) catch Obstacle(_) { continue }
-    if best is some(other) and not is_cheaper(legs, than: other) { continue }
-    best = legs
+    stops = @stops_as_far_as(turn)
+    outward = if best is some(other) { @to_beat(cost_of(other), turn) } else { @ground }
+
+    // Neither this turn nor a farther one can cost less than it takes just to get here.
+    least = cost_of(one_way_legs(outward, stops, turn)) catch Obstacle(_) { break }
+    if not beats(least, best) { break }
+
+    legs = @outward_legs(outward, stops, turn) catch Obstacle(_) { continue }
+    if beats(cost_of(legs), best) { best = legs }
+    if not beats(least, best) { break }
   }
 
   best
 }
 
-fn is_cheaper(outward: [Leg], than: [Leg]) -> Bool { outward[0].needs().is_below(than[0].needs()) }
+fn beats(cost: Fraction, best: List<Leg>?) -> Bool {
+  if best is some(legs) { cost.is_below(cost_of(legs)) } else { true }
+}
+
+// Returns the base, and then the caches.
+fn Problem.stops_as_far_as(self, turn: Fraction) -> List<Stock> {
+  [Stock { at: Fraction(0), amount: Fraction(0) }]
+    + @caches.filter(cache => not cache.at.is_above(turn))
+}
+
+// A plan that costs less has no more to carry out than that, and the caches before the turn.
+fn Problem.to_beat(self, cost: Fraction, turn: Fraction) -> Ground {
+  @ground.limited_to(cost.plus(total(@caches.filter(cache => cache.at.is_below(turn)))))
+}
+
+pub fn total(stocks: [Stock]) -> Fraction {
+  var sum = Fraction(0)
+  for stock in stocks { sum = sum.plus(stock.amount) }
+  sum
+}
 
 // What's needed to go on from a point, and what's spare there on the way back.
 pub data Outlook { at: Fraction, needed: Fraction = Fraction(0), spare: Fraction = Fraction(0) }
@@ -59,14 +96,12 @@ pub fn Stock.outlook(self, sets_out: Fraction, balance: Fraction) -> Outlook {
   Outlook { at: @at, needed: sets_out.excess_over(@amount), spare }
 }
 
-fn Problem.outward_legs(self, turn: Fraction) -> List<Leg> {
-  var stops: List<Stock> = [Stock { at: Fraction(0), amount: Fraction(0) }]
-  stops.append(@caches.filter(cache => not cache.at.is_above(turn)))
-
+// `outward` limits the legs, but not what's hauled home.
+fn Problem.outward_legs(self, outward: Ground, stops: [Stock], turn: Fraction) -> List<Leg> {
   var last_first = List<Leg>(), outlook = Outlook { at: turn }
   for stop in reverse stops {
     balance = haul_home(@ground, outlook.spare, outlook.at, stop.at)
-    last_first.append(@ground.work_back(stop.at, outlook.demand(stop, balance)))
+    last_first.append(outward.work_back(stop.at, outlook.demand(stop, balance)))
     outlook = stop.outlook(last_first.last()?.needs() else Fraction(0), balance)
   }
 
@@ -90,13 +125,19 @@ fn Problem.left_behind(self, outward: [Leg]) -> List<Stock> {
 // way, on the route's mirror image. That moves no more of the spare fuel than it has to.
 fn homeward_legs(ground: Ground, stocks: [Stock]) -> List<Leg> {
   mirror = Ground { ..ground, zones: ground.zones.mirrored() }
-  var last_first = List<Leg>(), at = Fraction(0), needed = Fraction(0)
-  for stock in stocks {
-    start = stock.at.negated()
-    last_first.append(mirror.work_back(start, Demand { at, amount: needed, dry_at: start }))
-    needed = last_first[last_first.size - 1].needs().excess_over(stock.amount)
-    at = start
+  stops = stocks.reversed().map(stock => Stock { ..stock, at: stock.at.negated() })
+  legs = one_way_legs(mirror, stops, Fraction(0))
+  legs.map(leg => Leg { ..leg, from: leg.from.negated(), to: leg.to.negated() })
+}
+
+// Returns the legs from the first stop to `end`, if the tractor doesn't have to come back.
+fn one_way_legs(ground: Ground, stops: [Stock], end: Fraction) -> List<Leg> {
+  var last_first = List<Leg>(), at = copy end, needed = Fraction(0)
+  for stop in reverse stops {
+    last_first.append(ground.work_back(stop.at, Demand { at, amount: needed, dry_at: stop.at }))
+    needed = (last_first.last()?.needs() else Fraction(0)).excess_over(stop.amount)
+    at = stop.at
   }
 
-  last_first.reversed().map(leg => Leg { ..leg, from: leg.from.negated(), to: leg.to.negated() })
+  last_first.reversed()
 }
