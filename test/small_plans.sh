@@ -19,3 +19,14 @@ grep -q '^To km 100 and home takes 13.5 L from the base, in 20 trips' out
 printf '%s\ngoal 100\ncache 1600 1700000\n' "$snowmobile" > far_station
 timeout 10 "$PROGRAM" far_station --max-loads 20000 > out
 grep -q '^To km 100 and home takes 80 L from the base, in 2 trips' out
+
+# The goal is a station, and a few of its 19,000 loads will get the tractor home.
+printf '%s\ngoal 500\ncache 500 1700000\n' "$snowmobile" > at_station
+timeout 10 "$PROGRAM" at_station --max-loads 20000 > out
+grep -q '^To km 500 and home takes ~627.49 L from the base, in 56 trips' out
+
+# Nothing gets across the zone before it.
+code=0
+{ cat at_station; echo forbid 10 300; } | timeout 10 "$PROGRAM" - --max-loads 20000 2> err || code=$?
+[ "$code" = 1 ]
+grep -q 'no plan gets across km 10 to 300 ' err
