@@ -3,6 +3,7 @@ import ./caches { Cache, Caches }
 import ./fraction { Fraction, larger }
 import ./helpers { number }
 import ./input
+import ./legs { Obstacle }
 import ./sketch { random_sketch, reserve }
 
 test "the reserve is drawn once, and comes home" {
@@ -140,4 +141,30 @@ test "caches that aren't worth the way change nothing, and take no time" {
   }
 
   expect best_plan(traverse, no_limit).cost() == least
+}
+
+// Fills each cache with as many loads as are allowed.
+fn with_full_caches(traverse: Traverse, max_loads: Int) -> Traverse {
+  amount = traverse.load().times(Fraction(max_loads))
+  var caches = Caches()
+  for cache in traverse.caches.all { caches.add(Cache { km: cache.km, amount }) }
+  Traverse { ..traverse, caches }
+}
+
+test "fuel that isn't needed changes nothing, and takes no time" {
+  var rng = random.new(each(0..1000))
+  traverse = input.parse(random_sketch(edit rng).file())
+
+  // None of these traverses has a use for 1,000 loads from a cache.
+  plenty = with_full_caches(traverse, 1000)
+  endless = with_full_caches(traverse, no_limit)
+  plan = best_plan(plenty, 1000) catch obstacle {
+    if obstacle is :too_wide(_) {
+      expect best_plan(endless, no_limit) fails Obstacle.too_wide(_)
+    }
+
+    return
+  }
+
+  expect best_plan(endless, no_limit).cost() == plan.cost()
 }
