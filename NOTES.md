@@ -34,8 +34,8 @@
   one's mind on the way. Past the last stretch it assumes that stretch's rate, and says so.
 - If there's no plan at any `--max-loads`, the message names the farthest zone that's in the way:
   no amount of fuel at its near edge would do, and some amount at its far edge would. Otherwise it
-  names the limit. If the caches hold 100 loads or so, and as many as the limit, it may name the
-  limit although a zone is in the way too, or a nearer zone that's also in the way.
+  names the limit. If the caches hold 100 loads or so, it may name a nearer zone that's also in the
+  way. If they also hold as many as the limit, it may name the limit although a zone is in the way.
 - `--max-loads` counts the loads that go out and those that are shuttled homeward separately.
 - If there's no plan for the farther goal, its line says why, and the exit code is still 0.
 - Rounded figures go to the nearest hundredth, so they may not add up to the last digit.

@@ -6,17 +6,23 @@
 // *wide* zone can stop the tractor, which is one where a shuttle would burn its whole load.
 import ./fraction { Fraction, larger, smaller }
 import ./haul { haul_home }
-import ./legs { Ground, Obstacle, shuttle_gain }
+import ./legs { Ground, Obstacle, is_too_long_to_shuttle }
 import ./solver { Outlook, Problem, Stock, total }
 import ./zones { Zone }
 
-// Legs are worked out up to `effort` loads, or the problem's own limit if that's higher. Past that
-// we assume the best, so a zone is only blamed if no number of loads would do.
+// Working out a few loads is usually enough to find a zone, and is much quicker.
 pub fn find_obstacle(problem: Problem, effort: Int = 100) -> Obstacle {
+  obstacle = find_with_effort(problem, effort)
+  if obstacle is :too_wide(_) or problem.ground.max_loads <= effort { return obstacle }
+  find_with_effort(problem, problem.ground.max_loads)
+}
+
+// Legs are worked out up to `effort` loads. Past that we assume the best, so a zone is only blamed
+// if no number of loads would do.
+fn find_with_effort(problem: Problem, effort: Int) -> Obstacle {
   // Beyond a wide zone, there's no fuel to move but one load and the caches.
   fuel = problem.ground.load.plus(total(problem.caches))
-  max_loads = max(effort, problem.ground.max_loads)
-  ground = Ground { ..problem.ground, max_loads }.limited_to(fuel)
+  ground = Ground { ..problem.ground, max_loads: effort }.limited_to(fuel)
   wide = ground.zones.all.filter(zone => is_wide(ground, zone))
   nearest = wide.first() else return :too_many_loads
 
@@ -49,7 +55,7 @@ pub fn find_obstacle(problem: Problem, effort: Int = 100) -> Obstacle {
 }
 
 fn is_wide(ground: Ground, zone: Zone) -> Bool {
-  not shuttle_gain(ground.load, zone.to.minus(zone.from)).is_positive()
+  is_too_long_to_shuttle(ground.load, zone.to.minus(zone.from))
 }
 
 // Returns the caches and the zones' edges, in order.
@@ -66,9 +72,9 @@ fn stops(caches: [Stock], zones: [Zone]) -> List<Stock> {
 // Spare fuel that's too much to haul is taken to arrive whole, and legs that have too many loads to
 // need no more than they're known to.
 fn at_best(ground: Ground, outlook: Outlook, stop: Stock) -> Outlook {
-  most = ground.load.times(Fraction(ground.max_loads))
+  most = ground.most_moved()
   hauled = haul_home(ground, outlook.spare, outlook.at, stop.at)
-  balance = hauled.plus(outlook.spare.excess_over(most))
+  balance = hauled.balance.plus(outlook.spare.excess_over(most))
   legs = ground.work_back(stop.at, outlook.demand(stop, balance)) catch Obstacle(_) {
     return stop.outlook(larger(outlook.needed, most), balance)
   }

@@ -65,3 +65,9 @@ test "only one load comes back across a wide zone, to help with the next" {
   lines = "goal 161\nforbid 0 100\nforbid 101 161\ncache 161 1000\ncache 100 "
   expect verdict(lines + "81", 50) == "0 to 100" and verdict(lines + "82", 50) == "a plan"
 }
+
+test "a zone that huge caches hide from the first try is found at the full limit" {
+  var lines = "goal 900\nforbid 0 100\ncache 900 110000"
+  for km in 100..900 by 100 { lines.add("\ncache {km} 100") }
+  expect verdict(lines, 100) == "loads" and verdict(lines, 1000) == "0 to 100"
+}

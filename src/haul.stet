@@ -1,12 +1,18 @@
 // Works out how far spare fuel from the caches can take the tractor toward home. If there's more
 // than one load, the tractor can shuttle it homeward, laying depots as it did on the way out.
 import ./fraction { Fraction, larger, smaller }
-import ./legs { Ground, crossings }
+import ./legs { Ground, crossings, is_too_long_to_shuttle }
 
-// Returns the most of `spare` that can be brought from the depth `from` down to `to`. If it runs
-// dry first, the result is negative, by the fuel that the rest of the way takes.
-pub fn haul_home(ground: Ground, spare: Fraction, from: Fraction, to: Fraction) -> Fraction {
-  var at = from, amount = smaller(spare, ground.load.times(Fraction(ground.max_loads)))
+pub data Haul {
+  // What arrives. If the fuel runs dry first, it's negative, by what the rest of the way takes.
+  balance: Fraction,
+  // Whether a zone let just one of several loads across, so that more fuel wouldn't have helped.
+  is_choked: Bool,
+}
+
+// Brings as much of `spare` as it can from the depth `from` down to `to`.
+pub fn haul_home(ground: Ground, spare: Fraction, from: Fraction, to: Fraction) -> Haul {
+  var at = from, amount = smaller(spare, ground.most_moved()), is_choked = false
   while at.is_above(to) and amount.is_above(ground.load) {
     loads = amount.over(ground.load).round(:ceiling).to_int() else panic("it's at most max_loads")
     next = next_depot(ground, amount, loads, at, to)
@@ -17,10 +23,11 @@ pub fn haul_home(ground: Ground, spare: Fraction, from: Fraction, to: Fraction) 
     some_of_it =
       larger(arrives(ground, amount, loads - 1, length), arrives(ground, amount, 1, length))
     amount = larger(all_of_it, some_of_it)
+    is_choked = is_choked or is_too_long_to_shuttle(ground.load, length)
     at = next
   }
 
-  amount.minus(at.minus(to))
+  Haul { balance: amount.minus(at.minus(to)), is_choked }
 }
 
 // Returns the point where the part load has been burned, so that the rest is one load fewer. If

@@ -8,7 +8,7 @@ fn hauled(spare: Int, length: Int, zone_width: Int = 0, max_loads: Int = 100) ->
   }
 
   ground = Ground { load: Fraction(150), max_loads, zones }
-  "{haul_home(ground, Fraction(spare), Fraction(1000), Fraction(1000 - length))}"
+  "{haul_home(ground, Fraction(spare), Fraction(1000), Fraction(1000 - length)).balance}"
 }
 
 test "one load is just driven" { expect hauled(100, 30) == "70" and hauled(100, 130) == "-30" }

@@ -28,8 +28,15 @@ pub fn shuttle_gain(load: Fraction, length: Fraction) -> Fraction {
   load.minus(length.times(Fraction(2)))
 }
 
+pub fn is_too_long_to_shuttle(load: Fraction, length: Fraction) -> Bool {
+  not shuttle_gain(load, length).is_positive()
+}
+
 // What limits a leg.
 pub data Ground { load: Fraction, max_loads: Int, zones: Zones }
+
+// The most fuel that may set out on one leg.
+pub fn Ground.most_moved(self) -> Fraction { @load.times(Fraction(@max_loads)) }
 
 // Allows no more loads than it takes to hold that much fuel.
 pub fn Ground.limited_to(self, fuel: Fraction) -> Ground {

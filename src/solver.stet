@@ -97,12 +97,35 @@ pub fn Stock.outlook(self, sets_out: Fraction, balance: Fraction) -> Outlook {
 }
 
 // `outward` limits the legs, but not what's hauled home.
+//
+// Each load that's hauled takes time to work out, and a large cache holds far more than is needed.
+// So we begin with just a few.
 fn Problem.outward_legs(self, outward: Ground, stops: [Stock], turn: Fraction) -> List<Leg> {
-  var last_first = List<Leg>(), outlook = Outlook { at: turn }
+  var homeward = Ground { ..@ground, max_loads: min(8, @ground.max_loads) }
+  loop {
+    if @legs_hauling(homeward, outward, stops, turn) is some(legs) { return legs }
+    homeward.max_loads = min(4 * homeward.max_loads, @ground.max_loads)
+  }
+}
+
+// Returns none if the tractor runs dry where a higher limit on the way home might have helped.
+fn Problem.legs_hauling(
+  self,
+  homeward: Ground,
+  outward: Ground,
+  stops: [Stock],
+  turn: Fraction,
+) -> List<Leg>? {
+  has_room = homeward.max_loads < @ground.max_loads
+  var last_first = List<Leg>(), outlook = Outlook { at: turn }, could_haul_more = false
   for stop in reverse stops {
-    balance = haul_home(@ground, outlook.spare, outlook.at, stop.at)
-    last_first.append(outward.work_back(stop.at, outlook.demand(stop, balance)))
-    outlook = stop.outlook(last_first.last()?.needs() else Fraction(0), balance)
+    haul = haul_home(homeward, outlook.spare, outlook.at, stop.at)
+    if has_room and outlook.spare.is_above(homeward.most_moved()) { could_haul_more = true }
+    if haul.is_choked { could_haul_more = false }
+    if could_haul_more and haul.balance.is_below(Fraction(0)) { return none }
+
+    last_first.append(outward.work_back(stop.at, outlook.demand(stop, haul.balance)))
+    outlook = stop.outlook(last_first.last()?.needs() else Fraction(0), haul.balance)
   }
 
   last_first.reversed()
