@@ -8,6 +8,16 @@
 - **What of a cache where depots are forbidden?** The file is refused, with the line and the zone.
   We don't plan for a place where fuel may be taken but not left.
 - **Does the burn rate depend on the direction or the load?** We take it that it doesn't.
+- **Must the rounded figures keep the rules too?** Only the exact ones do, which `--exact` prints.
+  A driver who follows the rounded ones to the letter can be short by a fraction of a litre (0.5 L
+  in a plan of 172 trips), and a depot at a zone's edge can be shown up to 5 m inside it. To keep the
+  rules in round figures, a plan would have to draw a little more than the least.
+- **Is a `cache` line that's given twice a mistake?** We take it as two caches, and add them up. So
+  a line that's pasted twice gives a plan that counts on fuel that isn't there, and only "Holds at
+  first" shows it. We could refuse two caches at one km instead.
+- **Is a quick reason for "no plan" better than a sure one?** We take it that it is. If the caches
+  hold as many loads as `--max-loads`, the message may suggest a higher limit when a zone is in the
+  way too. Finding that zone took a minute where a cache held 17,000 loads.
 
 ## Rules that must always hold
 1. The tractor never carries more than its capacity.

@@ -77,7 +77,7 @@ file `-` is standard input.
 |-|-|
 | `--farther KM` | Prices a goal that's this much farther. It can be repeated. The default is 1 and 10. |
 | `--exact` | Prints fractions. Without it, a figure that begins with `~` is rounded to two places. |
-| `--max-loads N` | Allows up to N loads across one leg between depots. The default is 1,000, which is half a million trips. Each further half load of distance takes about 2.7 times the fuel, so without a limit a slip of the keyboard could run forever. |
+| `--max-loads N` | Allows up to N loads across one leg between depots. The default is 1,000, which is half a million trips. Each further half load of distance takes about 2.7 times the fuel, so without a limit a slip of the keyboard could run forever. A plan that needs 10,000 loads takes minutes to work out. |
 
 It exits with 0 if it printed a plan, 1 if there's no plan, and 2 if the file or an option is wrong.
 
@@ -106,8 +106,9 @@ It's also proved that:
 - Adding, subtracting, multiplying and dividing fractions are exact, and so is telling whether one
   is below another.
 
-The proofs begin with the numbers that were read, and stop at the numbers that are to be printed.
-They don't say that the program never panics, or that it finishes.
+It's only tested that the capacity, the reserve, the goal and the caches are those in the file, and
+that no more is forbidden than it says. The proofs are about the exact figures, before they're
+rounded and printed. They don't say that the program never panics, or that it finishes.
 
 **Only tested:**
 - That the solver's plans pass the check, and keep to `--max-loads`.
@@ -120,6 +121,7 @@ They don't say that the program never panics, or that it finishes.
   - the known answer for open ground.
 - That the reason given for there being no plan is the true one, against that model on 3,000 drawn
   traverses. NOTES.md says how very large caches can blur it.
+- That caches which aren't worth the way, and fuel that isn't needed, don't hold up a small plan.
 - The rest of reading the file, the printing and rounding, the columns "Shuttles to it" and "Is
   brought", and the cost of going farther. test/follow_the_plan.py follows hundreds of printed plans
   with arithmetic of its own.
