@@ -1,13 +1,6 @@
 # Notes
 
 ## Open questions about the spec
-- **Which fuel is to be saved?** We take it to be the fuel that's drawn from the base. What lies in
-  caches has been paid for, so a plan will burn much of it to save a little at the base.
-- **May the tractor go past the goal?** It does if a cache out there saves fuel, and the plan says
-  so. To rule that out, leave the cache out of the file.
-- **What of a cache where depots are forbidden?** The file is refused, with the line and the zone.
-  We don't plan for a place where fuel may be taken but not left.
-- **Does the burn rate depend on the direction or the load?** We take it that it doesn't.
 - **Must the rounded figures keep the rules too?** Only the exact ones do, which `--exact` prints.
   A driver who follows the rounded ones to the letter can be short by a fraction of a litre (0.5 L
   in a plan of 172 trips), and a depot at a zone's edge can be shown up to 5 m inside it. To keep the
@@ -31,6 +24,12 @@
 8. A zone is never blamed for there being no plan if a higher `--max-loads` would give one.
 
 ## Other rules
+- The fuel to save is what's drawn from the base. What lies in caches has been paid for, so a plan
+  will burn much of it to save a little at the base.
+- The tractor goes past the goal if a cache out there saves fuel, and the plan says so. To rule that
+  out, leave the cache out of the file.
+- A cache inside a zone is refused, with its line and the zone.
+- The burn rate depends on neither the direction nor the load.
 - The reserve is part of the capacity. It's drawn from the base once, counts in the total, and
   comes home in the tank.
 - The base has no end of fuel, and a depot can hold any amount. Fuel may be added to a cache.
