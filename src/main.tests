@@ -1,6 +1,7 @@
 // These tests run the real main on a simulated machine.
 import server/scenarios { CommandResult, run_command }
 
+const one_stretch = "capacity 100\ngoal 60\nstretch 0 100 1\n"
 const two_stretches = "capacity 130\nreserve 10\ngoal 170\nstretch 0 50 0.6\nstretch 50 170 0.55\n"
 
 fn with_tool(scene: fn()) {
@@ -120,5 +121,14 @@ test "README.md shows what the example prints" with scenarios {
     printed = run_command("-", input: ridge.utf8_lossy()).stdout
     indented = printed.lines().map(line => if line.is_empty() { "" } else { "    {line}" })
     expect printed.size > 0 and readme.contains(indented.join("\n"))
+  })
+}
+
+test "refuses a cache that's given twice" with scenarios {
+  with_tool(() => {
+    expect run_command("-", input: ridge.utf8_lossy() + "cache 260 300\n")
+      == refusal(2, "line 13: a cache at km 260 was already given on line 11")
+    expect run_command("-", input: one_stretch + "cache 10.0 0\ncache 20/2 7\n")
+      == refusal(2, "line 5: a cache at km 10 was already given on line 4")
   })
 }
