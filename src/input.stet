@@ -34,6 +34,8 @@ pub fn parse(text: Str) -> Traverse {
     }
   }
 
+  claim if succeeds and parse_entries(text) returns lines { are_caches_of(lines, result.caches) }
+
   entries = parse_entries(text)
   capacity = parse_capacity(entries)
   reserve = parse_reserve(entries, capacity)
@@ -190,7 +192,25 @@ fn parse_zones(entries: [Entry]) -> Zones {
   forbidden
 }
 
+spec fn Entry.gives(self, cache: Cache) -> Bool {
+  @keyword == :cache and @numbers is [km, amount, ..] and cache.km == km and cache.amount == amount
+}
+
+// Each cache holds just what one line says, and each line that gives any fuel has its cache.
+spec fn are_caches_of(entries: [Entry], caches: Caches) -> Bool {
+  (every cache in caches.all {
+    any entry in entries { entry.gives(cache) }
+  })
+    and every entry in entries {
+      if entry.keyword == :cache and entry.numbers is [_, amount, ..] and amount.top() > 0 {
+        any cache in caches.all { entry.gives(cache) }
+      }
+    }
+}
+
 fn parse_caches(entries: [Entry], route: Route, forbidden: Zones) -> Caches {
+  claim if succeeds { are_caches_of(entries, result) }
+
   var found = Caches()
   for entry in in_order(entries, :cache) {
     (km, amount) = (parse_km(entry, route), entry.numbers[1])

@@ -88,3 +88,27 @@ test "a cache has to be on the route, and outside the zones" {
   expect complaint(valid + "cache 11 5\nforbid 10 20")
     == "4: the cache is where depots are forbidden, from km 10 to 20"
 }
+
+test "caches are refused just if a km is repeated, with the first two lines at the lowest" {
+  var rng = random.new(each(0..300))
+  kms = List.filled_by(rng.below([6, 40][rng.below(2)]), _ => 1 + rng.below(8))
+  var text = "{valid}"
+  for km in kms {
+    spellings: List<Text> = ["{km}", "0{km}", "{km}.0", "{3 * km}/3"]
+    text.add("cache {spellings[rng.below(4)]} {rng.below(3)}\n")
+  }
+
+  for km in 1..=8 {
+    var lines = List<Int>()
+    for index, given in kms {
+      if given == km { lines.push(index + 4) }
+    }
+
+    if lines is [first, second, ..] {
+      expect complaint(text) == "{second}: a cache at km {km} was already given on line {first}"
+      return
+    }
+  }
+
+  expect complaint(text) == "accepted"
+}
