@@ -5,9 +5,6 @@
   A driver who follows the rounded ones to the letter can be short by a fraction of a litre (0.5 L
   in a plan of 172 trips), and a depot at a zone's edge can be shown up to 5 m inside it. To keep the
   rules in round figures, a plan would have to draw a little more than the least.
-- **Is a `cache` line that's given twice a mistake?** We take it as two caches, and add them up. So
-  a line that's pasted twice gives a plan that counts on fuel that isn't there, and only "Holds at
-  first" shows it. We could refuse two caches at one km instead.
 - **Is a quick reason for "no plan" better than a sure one?** We take it that it is. If the caches
   hold as many loads as `--max-loads`, the message may suggest a higher limit when a zone is in the
   way too. Finding that zone took a minute where a cache held 17,000 loads.
@@ -22,6 +19,7 @@
 7. No other plan draws less from the base, and I'm never told that there's no plan when there is
    one. Both are among the plans that `--max-loads` allows.
 8. A zone is never blamed for there being no plan if a higher `--max-loads` would give one.
+9. A plan never counts the same cache twice.
 
 ## Other rules
 - The fuel to save is what's drawn from the base. What lies in caches has been paid for, so a plan
@@ -38,7 +36,9 @@
 - A depot may stand on the very edge of a zone. Zones that touch or overlap are one zone, so none
   stands where two meet. The goal may be in a zone.
 - A line, and so a comment, ends at LF, CR LF, CR, or Unicode's NEL, LS or PS. They may be mixed.
-- Caches at the same km are added up. A cache or a goal at km 0 is refused, as is a burn rate of 0.
+- Two `cache` lines at one km are refused, whatever their amounts, even 0, and however the km is
+  written. The message names the first two lines at the lowest such km.
+- A cache or a goal at km 0 is refused, as is a burn rate of 0.
 - The cost of going farther compares two whole plans from the base. It isn't the cost of changing
   one's mind on the way. Past the last stretch it assumes that stretch's rate, and says so.
 - If there's no plan at any `--max-loads`, the message names the farthest zone that's in the way:

@@ -67,7 +67,7 @@ many trips, and its figures are for each of them.
 | `reserve LITRES` | The part of that which it may never use. It's 0 if it's left out. |
 | `goal KM` | How far it has to get from the base. |
 | `stretch FROM TO RATE` | The litres that it burns in each km there. The stretches have to run from km 0 to the goal and the last cache, with no gap or overlap. |
-| `cache KM LITRES` | Fuel that's already there. |
+| `cache KM LITRES` | Fuel that's already there. Only one line may give each km. |
 | `forbid FROM TO` | No depot may be laid between these points. |
 
 Lines may come in any order, and `#` begins a comment. Write numbers as `12`, `1.25` or `4/3`. The
@@ -102,13 +102,15 @@ It's also proved that:
 - Only a plan that has passed the check for this traverse is put into the tables.
 - The ledger never refuses a trip that keeps the rules.
 - Once its numbers have been read, each `stretch` line is in the route with its rate, and the whole
-  of each `forbid` line is forbidden.
+  of each `forbid` line is forbidden. Each cache has the km and the litres of one `cache` line, no
+  two caches are at one km, and each line that gives any fuel has its cache.
 - Adding, subtracting, multiplying and dividing fractions are exact, and so is telling whether one
   is below another.
 
-It's only tested that the capacity, the reserve, the goal and the caches are those in the file, and
-that no more is forbidden than it says. The proofs are about the exact figures, before they're
-rounded and printed. They don't say that the program never panics, or that it finishes.
+It's only tested that the capacity, the reserve and the goal are those in the file, that no more is
+forbidden than it says, and that a second `cache` line at one km is refused. The proofs are about
+the exact figures, before they're rounded and printed. They don't say that the program never panics,
+or that it finishes.
 
 **Only tested:**
 - That the solver's plans pass the check, and keep to `--max-loads`.

@@ -19,22 +19,12 @@ pub spec fn Caches.hold(self, km: Fraction, amount: Fraction) -> Bool {
 
 pub fn Caches.new() -> Caches { Caches { all: [] } }
 
-// Adds a cache that's no nearer than the others. Two at the same km become one.
+// Adds a cache that's farther than the others.
 pub fn Caches.add(edit self, cache: Cache) {
-  require @all.is_empty() or not cache.km.is_below(@all[@all.size - 1].km)
-  spec before = old @all
-  claim if before.last() is some(was) and is_same(was.km, cache.km) {
-    @all
-      == before[..before.size - 1] + [Cache { km: was.km, amount: was.amount.plus(cache.amount) }]
-  } else {
-    @all == before + [cache]
-  }
+  require @all.is_empty() or cache.km.is_above(@all[@all.size - 1].km)
+  claim @all == old @all + [cache]
 
-  if edit @all.last() is some(last) and not last.km.is_below(cache.km) {
-    last.amount = last.amount.plus(cache.amount)
-  } else {
-    @all.push(cache)
-  }
+  @all.push(cache)
 }
 
 pub fn Caches.amount_at(self, km: Fraction) -> Fraction {

@@ -86,11 +86,14 @@ fn parse_entry(line: Int, name: Str, operands: [Str]) -> Entry {
   Entry { line, keyword, numbers }
 }
 
-// Returns the entries that have this keyword, in the order of their first numbers.
+// Returns the entries that have this keyword, in the order of their first numbers, and then of
+// their lines.
 fn in_order(entries: [Entry], keyword: Keyword) -> List<Entry> {
   claim every entry in entries {
     if entry.keyword == keyword { result.has(entry) }
   }
+
+  claim every entry in result { entry.keyword == keyword and entries.has(entry) }
 
   var found = entries.filter(entry => entry.keyword == keyword)
   found.sort_with((a, b) => a.numbers[0].is_below(b.numbers[0]))
@@ -212,8 +215,15 @@ fn parse_caches(entries: [Entry], route: Route, forbidden: Zones) -> Caches {
   claim if succeeds { are_caches_of(entries, result) }
 
   var found = Caches()
-  for entry in in_order(entries, :cache) {
+  lines = in_order(entries, :cache)
+  for index, entry in lines {
+    invariant are_caches_of(lines[..index], found)
+
     (km, amount) = (parse_km(entry, route), entry.numbers[1])
+    if lines.get(index - 1) is some(before) and before.numbers[0] == km {
+      fail entry.mistake("a cache at km {km} was already given on line {before.line}")
+    }
+
     if forbidden.around(km) is some(zone) {
       fail entry.mistake(
         "the cache is where depots are forbidden, from km {zone.from} to {zone.to}"

@@ -76,9 +76,9 @@ test "zones that touch are joined, and one can't be empty" {
   expect complaint(valid + "forbid 20 20") == "4: the zone has to end after it begins"
 }
 
-test "caches at one point are added up, and empty ones are left out" {
-  caches = parse(valid + "cache 60 5\ncache 10 1\ncache 20 0\ncache 10.0 2").caches
-  expect caches.all.map(cache => "{cache.km}: {cache.amount}") == ["10: 3", "60: 5"]
+test "caches are put in order, and empty ones are left out" {
+  caches = parse(valid + "cache 60 5\ncache 20 0\ncache 10.0 2").caches
+  expect caches.all.map(cache => "{cache.km}: {cache.amount}") == ["10: 2", "60: 5"]
 }
 
 test "a cache has to be on the route, and outside the zones" {

@@ -83,8 +83,9 @@ test "lifting the zones or adding to a cache never costs fuel" {
   traverse = input.parse(text)
   expect is_no_dearer(Traverse { ..traverse, forbidden: Zones([]) }, than: traverse)
   for cache in traverse.caches.all {
-    richer = input.parse("{text}cache {cache.km} {1 + rng.below(50)}")
-    expect is_no_dearer(richer, than: traverse)
+    more = cache.amount.plus(Fraction(1 + rng.below(50)))
+    richer = input.parse(text.replace("cache {cache.km} {cache.amount}", "cache {cache.km} {more}"))
+    expect richer.caches.amount_at(cache.km) == more and is_no_dearer(richer, than: traverse)
   }
 }
 

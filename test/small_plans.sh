@@ -9,8 +9,8 @@ stretch 0 3000 0.35'
 
 # The file lists every cache on a long route, and two stations.
 {
-  printf '%s\ngoal 100\ncache 1300 1700000\ncache 2900 500000\n' "$snowmobile"
-  awk 'BEGIN { for (i = 1; i <= 300; i++) print "cache", i * 10, 20 }'
+  printf '%s\ngoal 100\ncache 1300 1700020\ncache 2900 500020\n' "$snowmobile"
+  awk 'BEGIN { for (i = 1; i <= 300; i++) if (i != 130 && i != 290) print "cache", i * 10, 20 }'
 } > every_cache
 timeout 10 "$PROGRAM" every_cache > out
 grep -q '^To km 100 and home takes 13.5 L from the base, in 20 trips' out
