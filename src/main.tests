@@ -132,3 +132,10 @@ test "refuses a cache that's given twice" with scenarios {
       == refusal(2, "line 5: a cache at km 10 was already given on line 4")
   })
 }
+
+test "doesn't show a depot among the crevasses" with scenarios {
+  with_tool(() => {
+    printed = run_command("-", input: one_stretch + "forbid 5 10.124\n").stdout
+    expect printed.contains("\ndepot 1  10.124  ")
+  })
+}
