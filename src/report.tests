@@ -1,0 +1,67 @@
+import random
+import ./helpers { number }
+import ./input
+
+// A few metres from that km, or right on it.
+fn near(edit rng: random.Rng, km: Int) -> Fraction {
+  Fraction(km).plus(Fraction(rng.below(25) - 12).over(Fraction([100, 1000, 3000][rng.below(3)])))
+}
+
+// The zones' edges, the caches and the goal crowd around the same few km, so that rounding often
+// takes a place across an edge.
+fn crowded_traverse(edit rng: random.Rng) -> Traverse {
+  var text = "capacity 100\ngoal {near(edit rng, 10 * (5 + rng.below(4)))}\nstretch 0 100 1\n"
+  for km in 10..=80 by 10 {
+    if rng.below(2) == 0 {
+      text.add("forbid {near(edit rng, km)} {near(edit rng, km + 10)}\n")
+    }
+  }
+
+  forbidden = input.parse(text).forbidden
+  for km in 10..=90 by 10 {
+    at = near(edit rng, km)
+    if rng.below(4) == 0 and forbidden.around(at) is none {
+      text.add("cache {at} {rng.below(60)}\n")
+    }
+  }
+
+  input.parse(text)
+}
+
+// Returns the opening paragraph, the places, the trips and the fuel.
+fn sections(traverse: Traverse, notation: Notation) -> List<Text> {
+  printed = describe(traverse, planner.best_plan(traverse, 100), notation)
+  printed.split_text("\n\n").map(section => "{section}")
+}
+
+// Returns the goal's km in the opening paragraph, and then each place's in the table.
+fn printed_kms(traverse: Traverse, notation: Notation) -> List<Text> {
+  parts = sections(traverse, notation)
+  var kms: List<Text> = [parts[0].words().list()[2]]
+  for row in parts[1].lines()[1..] {
+    words = row.words().list()
+    kms.push(words[words.size - 5])
+  }
+
+  kms
+}
+
+fn is_in_zone(traverse: Traverse, km: Str) -> Bool {
+  traverse.forbidden.around(number(km.trim_prefix("~"))) is not none
+}
+
+test "a km is rounded unless that would move its place into a zone" {
+  var rng = random.new(each(0..500))
+  traverse = crowded_traverse(edit rng)
+  exact = printed_kms(traverse, :exact)
+  for index, shown in printed_kms(traverse, :rounded) {
+    km = number(exact[index])
+    if is_in_zone(traverse, exact[index]) {
+      expect km == traverse.goal_km and shown == km.rounded_text()
+    } else if is_in_zone(traverse, km.rounded_text()) {
+      expect fraction.parse(shown) == km
+    } else {
+      expect shown == km.rounded_text()
+    }
+  }
+}
