@@ -124,6 +124,7 @@ or that it finishes.
 - That the reason given for there being no plan is the true one, against that model on 3,000 drawn
   traverses. NOTES.md says how very large caches can blur it.
 - That caches which aren't worth the way, and fuel that isn't needed, don't hold up a small plan.
+- That rounding never shows a place inside a zone, on 500 drawn traverses with places at the edges.
 - The rest of reading the file, the printing and rounding, the columns "Shuttles to it" and "Is
   brought", and the cost of going farther. test/follow_the_plan.py follows hundreds of printed plans
   with arithmetic of its own.

@@ -160,21 +160,42 @@ fn parse_digits(text: Str) -> Integer? {
   (try big.Nat.parse_decimal(text, max_digits: text.size)).to_integer()
 }
 
+fn Fraction.hundredths(self) -> Integer { @times(Fraction(100)).round(:half_up) }
+
+// The number that `rounded_text` shows.
+pub fn Fraction.rounded(self) -> Fraction { ratio(@hundredths(), Integer.from_int(100)) }
+
 // Shows the number to two decimal places at most, with a ~ in front if that isn't exact.
 pub fn Fraction.rounded_text(self) -> Text {
-  hundredths = @times(Fraction(100))
-  rounded = hundredths.round(:half_up)
-  digits = "{rounded.abs()}".pad_start(3, '0')
-  point = digits.size - 2
-  number = "{digits[..point]}.{digits[point..]}"
-  sign = if rounded.negative { "-" } else { "" }
-  if not hundredths.is_whole() { return "~{sign}{number}" }
-  sign + number.trim_suffix("0").trim_suffix(".0")
+  if @is_short_decimal() { @full_text() } else { "~{decimal_text(@hundredths(), places: 2)}" }
 }
 
 // Shows the number as a short decimal if it is one, and otherwise as in 1250/3.
 pub fn Fraction.exact_text(self) -> Text {
-  if @times(Fraction(100)).is_whole() { @rounded_text() } else { "{@numerator}/{@denominator}" }
+  if @is_short_decimal() { @full_text() } else { @ratio_text() }
+}
+
+// Shows the number as a decimal if it has one that ends, however long, and otherwise as in 1250/3.
+pub fn Fraction.full_text(self) -> Text {
+  // This is enough, since a decimal needs a place for each 2 in the denominator, or for each 5.
+  places = @denominator.magnitude.bit_length()
+  shifted = ratio(@numerator.mul(Integer.from_int(10).pow(places)), @denominator)
+  if not shifted.is_whole() { return @ratio_text() }
+  decimal_text(shifted.numerator, places).trim_end_chars("0").trim_suffix(".")
+}
+
+fn Fraction.ratio_text(self) -> Text { "{@numerator}/{@denominator}" }
+
+// Puts a point before the last `places` digits.
+fn decimal_text(number: Integer, places: Int) -> Text {
+  digits = "{number.abs()}".pad_start(places + 1, '0')
+  point = digits.size - places
+  sign = if number.negative { "-" } else { "" }
+  "{sign}{digits[..point]}.{digits[point..]}"
+}
+
+fn Fraction.is_short_decimal(self) -> Bool {
+  @denominator.to_int() is some(bottom) and 100 % bottom == 0
 }
 
 fn Fraction.is_whole(self) -> Bool { @denominator == Integer.from_int(1) }

@@ -22,6 +22,24 @@ test "a rounded number is marked" {
   expect Fraction(-1).over(Fraction(3)).rounded_text() == "~-0.33"
 }
 
+test "a number in full is a decimal if it has one that ends" {
+  expect number("81/8").full_text() == "10.125" and number("81/8").exact_text() == "81/8"
+  expect number("100.000").full_text() == "100"
+  expect number("0").full_text() == "0"
+  expect number("1/1024").full_text() == "0.0009765625"
+  expect number("2/60").full_text() == "1/30"
+  expect number("1/8").negated().full_text() == "-0.125"
+}
+
+test "a number in full reads back, and has no digit to spare" {
+  (twos, fives) = (Integer.from_int(2).pow(each(0..70)), Integer.from_int(5).pow(each(0, 1, 3, 40)))
+  other = each(1, 3, 7)
+  value = ratio(Integer.from_int(each(1, 1000, 1013)), twos.mul(fives).mul_int(other))
+  text = value.full_text()
+  expect parse(text) == value and text.contains("/") == (other > 1)
+  expect not (text.contains(".") and (text.ends_with("0") or text.ends_with(".")))
+}
+
 test "exact text reads back" (top: u32, bottom: u16) {
   value = Fraction(top).over(Fraction(Int(bottom) + 1))
   expect parse(value.exact_text()) == value

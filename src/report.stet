@@ -8,6 +8,7 @@ import ./logbook { Run }
 import ./plan { Plan }
 import ./planner
 import ./traverse { Traverse }
+import ./zones { Zones }
 
 pub type Notation = rounded | exact
 
@@ -16,6 +17,17 @@ pub fn Notation.show(self, number: Fraction) -> Text {
     :rounded => number.rounded_text()
     :exact => number.exact_text()
   }
+}
+
+// Shows the km of a place, in full if rounding would move it into a zone.
+fn Notation.show_place(self, km: Fraction, forbidden: Zones) -> Text {
+  if self is :rounded
+      and forbidden.around(km) is none
+      and forbidden.around(km.rounded()) is not none {
+    return km.full_text()
+  }
+
+  @show(km)
 }
 
 // A site in the plan's books, and the work that was done there.
@@ -27,7 +39,12 @@ pub fn describe(traverse: Traverse, plan: Plan, notation: Notation) -> Text {
   proved require plan.is_for(traverse)
 
   report = Report { plan, places: places(traverse, plan), notation }
-  [report.summary(traverse), report.place_table(), report.trip_table(), report.account()].join("\n")
+  [
+    report.summary(traverse),
+    report.place_table(traverse.forbidden),
+    report.trip_table(),
+    report.account(),
+  ].join("\n")
 }
 
 fn places(traverse: Traverse, plan: Plan) -> List<Place> {
@@ -62,7 +79,7 @@ fn Report.litres(self, units: Integer) -> Text { @notation.show(@plan.litres(uni
 fn trips_text(plan: Plan) -> Text { plan.trip_count().with_noun("trip", "trips") }
 
 fn Report.summary(self, traverse: Traverse) -> Text {
-  goal = @notation.show(traverse.goal_km)
+  goal = @notation.show_place(traverse.goal_km, traverse.forbidden)
   cost = @notation.show(@plan.cost())
   var text = "To km {goal} and home takes {cost} L from the base, in {trips_text(@plan)}.\n"
   turn = @places[@plan.runs.map(run => run.record.orders.to).max() else panic("a plan has trips")]
@@ -73,7 +90,7 @@ fn Report.summary(self, traverse: Traverse) -> Text {
   text
 }
 
-fn Report.place_table(self) -> Text {
+fn Report.place_table(self, forbidden: Zones) -> Text {
   var rows: List<List<Text>> = [
     ["Place", "km", "Shuttles to it", "Holds at first", "Is brought", "Holds at last"],
   ]
@@ -81,7 +98,7 @@ fn Report.place_table(self) -> Text {
     if index == base { continue }
     rows.push([
       place.name,
-      @notation.show(place.km),
+      @notation.show_place(place.km, forbidden),
       "{place.shuttles}",
       @litres(@plan.books.cached[index]),
       @litres(place.laid),

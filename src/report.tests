@@ -65,3 +65,12 @@ test "a km is rounded unless that would move its place into a zone" {
     }
   }
 }
+
+test "a cache or the goal is shown in full too, at either edge" {
+  traverse = input.parse(
+    "capacity 100\ngoal 39.996\nstretch 0 50 1\nforbid 39.998 45\n"
+      + "forbid 5 31/3\ncache 31/3 1\nforbid 62/3 30\ncache 62/3 1\ncache 30.001 1"
+  )
+
+  expect printed_kms(traverse, :rounded) == ["39.996", "31/3", "62/3", "~30.00", "39.996"]
+}
