@@ -74,3 +74,24 @@ test "a cache or the goal is shown in full too, at either edge" {
 
   expect printed_kms(traverse, :rounded) == ["39.996", "31/3", "62/3", "~30.00", "39.996"]
 }
+
+// A number near `whole`, which now and then needs rounding.
+fn mostly_whole(edit rng: random.Rng, whole: Int) -> Fraction {
+  if rng.below(6) == 0 { near(edit rng, whole) } else { Fraction(whole) }
+}
+
+test "the opening paragraph ends with a warning just if a place or a trip has a rounded figure" {
+  var rng = random.new(each(0..500))
+  traverse = input.parse("""
+    capacity {mostly_whole(edit rng, 130)}
+    reserve {mostly_whole(edit rng, 10)}
+    goal {mostly_whole(edit rng, 30 + rng.below(60))}
+    stretch 0 100 {mostly_whole(edit rng, 1)}
+    cache {mostly_whole(edit rng, 1 + rng.below(99))} {mostly_whole(edit rng, 1 + rng.below(200))}
+    """)
+
+  parts = sections(traverse, each(Notation.all))
+  is_rounded = parts[1].contains("~") or parts[2].contains("~")
+  expect parts[0].count("Figures with ~") == (if is_rounded { 1 } else { 0 })
+  expect parts[0].ends_with("--exact gives the true ones.") == is_rounded
+}
