@@ -1,10 +1,6 @@
 # Notes
 
 ## Open questions about the spec
-- **Must the rounded figures keep the rules too?** Only the exact ones do, which `--exact` prints.
-  A driver who follows the rounded ones to the letter can be short by a fraction of a litre (0.5 L
-  in a plan of 172 trips). To keep the rules in round figures, a plan would have to draw a little
-  more than the least.
 - **Is a quick reason for "no plan" better than a sure one?** We take it that it is. If the caches
   hold as many loads as `--max-loads`, the message may suggest a higher limit when a zone is in the
   way too. Finding that zone took a minute where a cache held 17,000 loads.
@@ -49,6 +45,9 @@
 - `--max-loads` counts the loads that go out and those that are shuttled homeward separately.
 - If there's no plan for the farther goal, its line says why, and the exit code is still 0.
 - Rounded figures go to the nearest hundredth, so they may not add up to the last digit.
+- Only the exact figures keep rules 1 to 4, and a plan draws no more to make up for rounding. If the
+  table of places or of trips has a `~`, the opening paragraph ends with a line that warns of this.
+  A `~` anywhere else brings no warning.
 - If a place is outside the zones and rounding would put it inside one, its km is shown in full,
   with no `~`. That goes for the goal too, in the opening line as well as the table. *In full* is as
   a decimal with no trailing zeros if it has one that ends, and otherwise as a fraction in

@@ -76,7 +76,7 @@ file `-` is standard input.
 | Option | Meaning |
 |-|-|
 | `--farther KM` | Prices a goal that's this much farther. It can be repeated. The default is 1 and 10. |
-| `--exact` | Prints fractions. Without it, a figure that begins with `~` is rounded to two places. |
+| `--exact` | Prints fractions. Without it, a figure that begins with `~` is rounded to two places. Rounded figures can leave the tractor a little short, and a plan says so at the top if its places or trips have any. |
 | `--max-loads N` | Allows up to N loads across one leg between depots. The default is 1,000, which is half a million trips. Each further half load of distance takes about 2.7 times the fuel, so without a limit a slip of the keyboard could run forever. A plan that needs 10,000 loads takes minutes to work out. |
 
 It exits with 0 if it printed a plan, 1 if there's no plan, and 2 if the file or an option is wrong.
@@ -125,6 +125,7 @@ or that it finishes.
   traverses. NOTES.md says how very large caches can blur it.
 - That caches which aren't worth the way, and fuel that isn't needed, don't hold up a small plan.
 - That rounding never shows a place inside a zone, on 500 drawn traverses with places at the edges.
+- That a plan warns of rounding just when its places or trips have a `~`, on 500 more.
 - The rest of reading the file, the printing and rounding, the columns "Shuttles to it" and "Is
   brought", and the cost of going farther. test/follow_the_plan.py follows hundreds of printed plans
   with arithmetic of its own.

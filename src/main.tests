@@ -16,6 +16,7 @@ test "prints the depots, the trips and the fuel" with scenarios {
   with_tool(() => {
     expect run_command("route").stdout == """
       To km 170 and home takes 286 L from the base, in 9 trips.
+      Figures with ~ are rounded, and can leave the tractor a little short. --exact gives the true ones.
 
       Place        km  Shuttles to it  Holds at first  Is brought  Holds at last
       depot 1      10               2               0         216              0

@@ -39,13 +39,13 @@ pub fn describe(traverse: Traverse, plan: Plan, notation: Notation) -> Text {
   proved require plan.is_for(traverse)
 
   report = Report { plan, places: places(traverse, plan), notation }
-  [
-    report.summary(traverse),
-    report.place_table(traverse.forbidden),
-    report.trip_table(),
-    report.account(),
-  ].join("\n")
+  tables = [report.place_table(traverse.forbidden), report.trip_table()].join("\n")
+  warning = if tables.contains("~") { rounding_warning } else { "" }
+  [report.summary(traverse) + warning, tables, report.account()].join("\n")
 }
+
+const rounding_warning = "Figures with ~ are rounded, and can leave the tractor a little short. "
+  + "--exact gives the true ones.\n"
 
 fn places(traverse: Traverse, plan: Plan) -> List<Place> {
   var all = List<Place>(), caches = 0, depots = 0
