@@ -260,3 +260,16 @@ test "doesn't warn if only the cost of going farther is rounded" with scenarios 
       """
   })
 }
+
+test "names the farthest zone that's in the way, with a large cache beyond it" with scenarios {
+  with_tool(() => {
+    var text = "capacity 150\ngoal 1300\nstretch 0 1300 1\nforbid 100 300\nforbid 400 500\n"
+    text.add("cache 1300 110000\n")
+    for km in 500..=1200 by 100 { text.add("cache {km} 100\n") }
+    expect run_command("-", input: text) == refusal(
+      1,
+      "no plan gets across km 400 to 500 and home. Depots are forbidden there, and each way burns "
+        + "100 L of a load of 150 L",
+    )
+  })
+}
