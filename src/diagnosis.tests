@@ -1,7 +1,7 @@
 import random
 import ./input
 import ./planner
-import ./sketch { Sketch, random_sketch }
+import ./sketch { Sketch, Span, random_sketch }
 
 fn whole(number: Fraction) -> Int { "{number}".to_int() else panic("it's a whole number") }
 
@@ -36,6 +36,33 @@ test "a zone isn't blamed for what was too much to work out" {
   if find_obstacle(problem, effort: each(1..=3)) is :too_wide(zone) {
     expect not drawn.beyond(whole(zone.from)).has_a_way(drawn.usual_steps(), none)
   }
+}
+
+// A few wide zones, with small caches between them and a large one at the end.
+fn sketch_with_wide_zones(edit rng: random.Rng) -> Sketch {
+  load = 4 + rng.below(9)
+  var zones = List<Span>(), caches: List<Int> = [0]
+  for _ in 0..2 + rng.below(2) {
+    (from, width) = (caches.size - 1, load.ceil_div(2) + rng.below(load / 2))
+    zones.push(Span { from, to: from + width })
+    caches.grow_by(width - 1, 0)
+    for _ in 0..2 + rng.below(2 * load) {
+      caches.push(if rng.below(3) == 0 { rng.below(load) } else { 0 })
+    }
+  }
+
+  caches.push(rng.below(30 * load))
+  Sketch { load, goal: caches.size - 1 - rng.below(load), caches, zones, climb: 1 }
+}
+
+test "however little is worked out at first, the reason is true if the caches are within the limit" {
+  var rng = random.new(each(0..1000))
+  drawn = if each(false, true) { sketch_with_wide_zones(edit rng) } else { random_sketch(edit rng) }
+  max_loads = drawn.caches.sum() / drawn.load + 1
+  problem = planner.in_depths(input.parse(drawn.file()), max_loads)
+  obstacle = find_obstacle(problem, effort: 1)
+  check_reason(drawn, obstacle)
+  for effort in [2, 3, 100] { expect find_obstacle(problem, effort) == obstacle }
 }
 
 fn verdict(lines: Str, max_loads: Int) -> Text {
