@@ -1,9 +1,7 @@
 # Notes
 
 ## Open questions about the spec
-- **Is a quick reason for "no plan" better than a sure one?** We take it that it is. If the caches
-  hold as many loads as `--max-loads`, the message may suggest a higher limit when a zone is in the
-  way too. Finding that zone took a minute where a cache held 17,000 loads.
+None.
 
 ## Rules that must always hold
 1. The tractor never carries more than its capacity.
@@ -17,6 +15,8 @@
 8. A zone is never blamed for there being no plan if a higher `--max-loads` would give one.
 9. A plan never counts the same cache twice.
 10. No depot or cache is ever shown at a km where depots are forbidden, rounded or not.
+11. The zone that I'm told about is the farthest that's in the way, unless the caches hold 100 loads
+    or so, and as many as `--max-loads`.
 
 ## Other rules
 - The fuel to save is what's drawn from the base. What lies in caches has been paid for, so a plan
@@ -40,8 +40,10 @@
   one's mind on the way. Past the last stretch it assumes that stretch's rate, and says so.
 - If there's no plan at any `--max-loads`, the message names the farthest zone that's in the way:
   no amount of fuel at its near edge would do, and some amount at its far edge would. Otherwise it
-  names the limit. If the caches hold 100 loads or so, it may name a nearer zone that's also in the
-  way. If they also hold as many as the limit, it may name the limit although a zone is in the way.
+  names the limit.
+- A quick reason for "no plan" is better than a sure one only if the caches hold 100 loads or so,
+  and as many as the limit. Then the message may name the limit although a zone is in the way too,
+  or a nearer zone that's also in the way.
 - `--max-loads` counts the loads that go out and those that are shuttled homeward separately.
 - If there's no plan for the farther goal, its line says why, and the exit code is still 0.
 - Rounded figures go to the nearest hundredth, so they may not add up to the last digit.

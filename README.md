@@ -121,8 +121,9 @@ or that it finishes.
     lay a depot at any point outside the zones, on a grid of about 1/60 of a load or finer, so it
     could miss a saving that's too small for that grid.
   - the known answer for open ground.
-- That the reason given for there being no plan is the true one, against that model on 3,000 drawn
-  traverses. NOTES.md says how very large caches can blur it.
+- That the reason given for there being no plan is the true one, and names the farthest zone that's
+  in the way, against that model on 4,000 drawn traverses. NOTES.md says how very large caches can
+  blur it.
 - That caches which aren't worth the way, and fuel that isn't needed, don't hold up a small plan.
 - That rounding never shows a place inside a zone, on 500 drawn traverses with places at the edges.
 - That a plan warns of rounding just when its places or trips have a `~`, on 500 more.

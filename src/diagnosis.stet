@@ -12,16 +12,43 @@ import ./zones { Zone }
 
 // Working out a few loads is usually enough to find a zone, and is much quicker.
 pub fn find_obstacle(problem: Problem, effort: Int = 100) -> Obstacle {
-  obstacle = find_with_effort(problem, effort)
+  if total(problem.caches).is_below(problem.ground.most_moved()) {
+    return find_surely(problem, effort)
+  }
+
+  // The caches may hold any number of loads, so a quick answer has to do.
+  obstacle = find_with_effort(problem, effort, :best)
   if obstacle is :too_wide(_) or problem.ground.max_loads <= effort { return obstacle }
-  find_with_effort(problem, problem.ground.max_loads)
+  find_with_effort(problem, problem.ground.max_loads, :best)
 }
 
-// Legs are worked out up to `effort` loads. Past that we assume the best, so a zone is only blamed
-// if no number of loads would do.
-fn find_with_effort(problem: Problem, effort: Int) -> Obstacle {
-  // Beyond a wide zone, there's no fuel to move but one load and the caches.
-  fuel = problem.ground.load.plus(total(problem.caches))
+// The true answer lies between the two guesses, so we work out more loads until they agree, or
+// until there's nothing left to guess.
+fn find_surely(problem: Problem, effort: Int) -> Obstacle {
+  all_loads = problem.ground.limited_to(fuel_beyond_a_zone(problem)).max_loads
+  var loads = effort
+  while loads <= all_loads / 4 {
+    obstacle = find_with_effort(problem, loads, :best)
+    if obstacle == find_with_effort(problem, loads, :worst) { return obstacle }
+    loads *= 4
+  }
+
+  find_with_effort(problem, all_loads, :best)
+}
+
+// Beyond a wide zone, there's no fuel to move but one load and the caches.
+fn fuel_beyond_a_zone(problem: Problem) -> Fraction {
+  problem.ground.load.plus(total(problem.caches))
+}
+
+// What to assume of loads that are too many to work out.
+type Guess =
+  | best   // A zone that's blamed is in the way, though a farther one may be too.
+  | worst  // No zone beyond the one that's blamed is in the way, though that one may not be either.
+
+// Legs are worked out up to `effort` loads.
+fn find_with_effort(problem: Problem, effort: Int, guess: Guess) -> Obstacle {
+  fuel = fuel_beyond_a_zone(problem)
   ground = Ground { ..problem.ground, max_loads: effort }.limited_to(fuel)
   wide = ground.zones.all.filter(zone => is_wide(ground, zone))
   nearest = wide.first() else return :too_many_loads
@@ -38,7 +65,7 @@ fn find_with_effort(problem: Problem, effort: Int) -> Obstacle {
     var next = List<Outlook>()
     for outlook in outlooks {
       if not (begins_zone and is_wide(ground, Zone { from: stop.at, to: outlook.at })) {
-        keep_if_useful(edit next, at_best(ground, outlook, stop))
+        keep_if_useful(edit next, by_shuttling(ground, outlook, stop, guess, fuel))
       } else if in_one_load(ground, outlook, stop) is some(across) {
         keep_if_useful(edit next, across)
       }
@@ -69,13 +96,21 @@ fn stops(caches: [Stock], zones: [Zone]) -> List<Stock> {
   all
 }
 
-// Spare fuel that's too much to haul is taken to arrive whole, and legs that have too many loads to
-// need no more than they're known to.
-fn at_best(ground: Ground, outlook: Outlook, stop: Stock) -> Outlook {
+// At best, spare fuel that's too much to haul arrives whole, and legs that have too many loads need
+// no more than they're known to. At worst, that fuel is lost, and those legs need `all_fuel`.
+fn by_shuttling(
+  ground: Ground,
+  outlook: Outlook,
+  stop: Stock,
+  guess: Guess,
+  all_fuel: Fraction,
+) -> Outlook {
   most = ground.most_moved()
   hauled = haul_home(ground, outlook.spare, outlook.at, stop.at)
-  balance = hauled.balance.plus(outlook.spare.excess_over(most))
+  unhauled = if guess is :best { outlook.spare.excess_over(most) } else { Fraction(0) }
+  balance = hauled.balance.plus(unhauled)
   legs = ground.work_back(stop.at, outlook.demand(stop, balance)) catch Obstacle(_) {
+    if guess is :worst { return stop.outlook(all_fuel, balance) }
     return stop.outlook(larger(outlook.needed, most), balance)
   }
 

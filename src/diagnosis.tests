@@ -5,17 +5,21 @@ import ./sketch { Sketch, Span, random_sketch }
 
 fn whole(number: Fraction) -> Int { "{number}".to_int() else panic("it's a whole number") }
 
+// Any way that the model finds is a real one, but its usual grid can miss one that's very tight.
+fn finds_a_way(drawn: Sketch) -> Bool {
+  [1, 4].any(finer => drawn.has_a_way(finer * drawn.usual_steps(), none))
+}
+
 fn check_reason(drawn: Sketch, obstacle: Obstacle) {
-  steps = drawn.usual_steps()
   match obstacle {
     // Allowing more loads would help.
-    :too_many_loads => expect drawn.has_a_way(steps, none)
+    :too_many_loads => expect finds_a_way(drawn)
     // No fuel at this zone's edge would be enough, with any number of loads. Past it, some would.
     :too_wide(zone) => {
       (from, to) = (whole(zone.from), whole(zone.to))
       expect drawn.zones.any(each => each.from == from and min(each.to, drawn.goal) == to)
-      expect not drawn.beyond(from).has_a_way(steps, none)
-      expect to == drawn.goal or drawn.beyond(to).has_a_way(steps, none)
+      expect not drawn.beyond(from).has_a_way(drawn.usual_steps(), none)
+      expect to == drawn.goal or finds_a_way(drawn.beyond(to))
     }
   }
 }

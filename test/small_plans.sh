@@ -30,3 +30,10 @@ code=0
 { cat at_station; echo forbid 10 300; } | timeout 10 "$PROGRAM" - --max-loads 20000 2> err || code=$?
 [ "$code" = 1 ]
 grep -q 'no plan gets across km 10 to 300 ' err
+
+# Nor does it take long to be sure that the station's fuel gets the tractor across a farther zone.
+code=0
+printf 'forbid 10 300\nforbid 320 460\n' | cat at_station - > two_zones
+timeout 10 "$PROGRAM" two_zones --max-loads 20000 2> err || code=$?
+[ "$code" = 1 ]
+grep -q 'no plan gets across km 10 to 300 ' err
