@@ -273,3 +273,10 @@ test "names the farthest zone that's in the way, with a large cache beyond it" w
     )
   })
 }
+
+test "a message gives the km as it was written" with scenarios {
+  with_tool(() => {
+    expect run_command("-", input: "capacity 100\ngoal 60\nstretch 0 10.125 1\nstretch 11 100 1\n")
+      == refusal(2, "line 4: no stretch covers km 10.125 to 11")
+  })
+}
