@@ -112,3 +112,27 @@ test "caches are refused just if a km is repeated, with the first two lines at t
 
   expect complaint(text) == "accepted"
 }
+
+// A number between `whole` and the next, as it's written in full.
+fn in_full(edit rng: random.Rng, whole: Int) -> Text {
+  if rng.below(4) == 0 { return "{7 * whole + 1 + rng.below(6)}/7" }
+  var text = "{whole}."
+  for _ in 0..rng.below(30) { text.add("{rng.below(10)}") }
+  text + "{1 + rng.below(9)}"
+}
+
+test "every message gives its numbers in full" {
+  var rng = random.new(each(0..200))
+  (near, far) = (in_full(edit rng, 70), in_full(edit rng, 80))
+  route = "{valid}stretch 60 {near} 1\n"
+  gap = "no stretch covers km {near} to {far}"
+  expect complaint(route + "stretch {far} 99 1") == "5: {gap}"
+  expect complaint(route + "cache {far} 1") == "5: {gap}"
+  expect complaint(route.replace("goal 50", "goal {far}")) == "2: {gap}"
+  expect complaint(route + "stretch 65 99 1")
+    == "5: the stretch overlaps the one that ends at km {near}"
+  expect complaint(route + "cache {near} 1\ncache {near} 2")
+    == "6: a cache at km {near} was already given on line 5"
+  expect complaint(valid + "stretch 60 99 1\ncache 75 1\nforbid {near} {far}")
+    == "5: the cache is where depots are forbidden, from km {near} to {far}"
+}
