@@ -54,3 +54,4 @@ None.
   with no `~`. That goes for the goal too, in the opening line as well as the table. *In full* is as
   a decimal with no trailing zeros if it has one that ends, and otherwise as a fraction in
   lowest terms.
+- A message about a mistake in the file gives its numbers in full, with or without `--exact`.

@@ -202,6 +202,6 @@ fn Fraction.is_whole(self) -> Bool { @denominator == Integer.from_int(1) }
 
 pub Fraction is Shown, FromText {
   misfit = "has to be a number, such as 12, 1.25 or 4/3"
-  fn text(self) -> Text { @exact_text() }
+  fn text(self) -> Text { @full_text() }
   fn read(text: Str) -> Fraction? { parse(text) }
 }
