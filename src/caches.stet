@@ -1,4 +1,4 @@
-// The fuel that already lies along the route.
+// Amounts of fuel along the route: what already lies there, or what's to be kept there.
 import ./fraction { Fraction, is_less, is_same }
 
 pub data Cache { km: Fraction, amount: Fraction }

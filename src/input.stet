@@ -43,7 +43,7 @@ pub fn parse(text: Str) -> Traverse {
   goal_km = parse_km(required(entries, :goal), route)
   forbidden = parse_zones(entries)
   caches = parse_caches(entries, route, forbidden)
-  Traverse { capacity, reserve, goal_km, route, forbidden, caches }
+  Traverse { capacity, reserve, goal_km, route, forbidden, caches, kept: Caches() }
 }
 
 fn parse_entries(text: Str) -> List<Entry> {

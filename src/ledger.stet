@@ -4,8 +4,12 @@
 // Amounts are whole numbers of a unit that the caller chooses.
 import big { Integer }
 
-// A place where the tractor may stop. `depth` is the fuel that it takes to get there from the base.
-pub data Site { depth: Integer, allows_depot: Bool }
+// A place where the tractor may stop.
+pub data Site {
+  depth: Integer,  // The fuel that it takes to get there from the base.
+  allows_depot: Bool,
+  kept: Integer,  // The fuel that's to be kept there.
+}
 
 // The position of the base among the sites. There's no end to its fuel.
 pub const base: Size = 0
@@ -16,7 +20,13 @@ pub data Orders { takes: Integer, to: Size, leaves: Integer, comes_back: Bool }
 // What happened on one trip. `sets_out` and `ends` are what was in the tank.
 pub data Record { from: Size, orders: Orders, sets_out: Integer, burns: Integer, ends: Integer }
 
-pub type Breach = negative_amount | over_capacity | into_reserve | not_in_depot | forbidden_depot
+pub type Breach =
+  | negative_amount
+  | over_capacity
+  | into_reserve
+  | not_in_depot
+  | into_kept_fuel
+  | forbidden_depot
 
 pub type Ledger {
   pub readonly capacity: Integer,
@@ -29,13 +39,18 @@ pub type Ledger {
   pub readonly drawn: Integer,  // From the base.
   pub readonly burned: Integer,
 }
-  claim @stocks.size == @sites.size and @at < @sites.size
+  claim @stocks.size == @sites.size and @cached.size == @sites.size and @at < @sites.size
 
   // The tractor never carries more than its capacity, or dips into its reserve.
   claim @reserve.value() <= @tank.value() <= @capacity.value()
 
   // No depot ever owes fuel.
   claim every stock in @stocks { stock.value() >= 0 }
+
+  // No site ever holds less than what's to be kept there, or what it began with if that's less.
+  claim every site, stock in @stocks {
+    stock.value() >= min(@sites[site].kept.value(), @cached[site].value())
+  }
 
   // Fuel drawn equals fuel burned plus fuel remaining.
   claim @drawn.value() + total(@cached) == @burned.value() + @tank.value() + total(@stocks)
@@ -98,6 +113,8 @@ pub fn Ledger.run(edit self, orders: Orders) -> Record {
   spec sets_out = (old @tank).value() + takes
   spec burns = (old self).distance(from, orders.to) * if orders.comes_back { 2 } else { 1 }
   spec ends = sets_out - burns - leaves
+  spec stays = (old @stocks)[from].value() - takes
+  spec protected = min((old @sites)[from].kept.value(), (old @cached)[from].value())
 
   claim @capacity == old @capacity and @reserve == old @reserve and @sites == old @sites
   claim @cached == old @cached
@@ -109,7 +126,7 @@ pub fn Ledger.run(edit self, orders: Orders) -> Record {
       and (leaves == 0 or @sites[orders.to].allows_depot)
       and sets_out <= @capacity.value()
       and ends >= @reserve.value()
-      and (from == base or takes <= (old @stocks)[from].value()))
+      and (from == base or (stays >= 0 and stays >= protected)))
 
   // The record and the books say what happened.
   claim if succeeds {
@@ -154,8 +171,13 @@ fn Ledger.take_on(edit self, amount: Integer) {
   if @at == base {
     @drawn = @drawn.add(amount)
   } else {
-    if amount.compare(@stocks[@at]) > 0 { fail Breach.not_in_depot }
-    @stocks[@at] = @stocks[@at].sub(amount)
+    rest = @stocks[@at].sub(amount)
+    if is_negative(rest) { fail Breach.not_in_depot }
+    if rest.compare(@sites[@at].kept) < 0 and rest.compare(@cached[@at]) < 0 {
+      fail Breach.into_kept_fuel
+    }
+
+    @stocks[@at] = rest
   }
 
   @tank = tank

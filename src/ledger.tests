@@ -1,12 +1,16 @@
 fn units(count: Int) -> Integer { Integer.from_int(count) }
 
 // The tractor holds 100, of which 10 is its reserve. Sites 1 and 2 are 20 and 50 from the base,
-// and site 2 allows no depot.
-fn new_ledger(cached: Int = 0) -> Ledger {
+// and site 2 allows no depot. The fuel that's cached or kept is at site 1.
+fn new_ledger(cached: Int = 0, kept: Int = 0) -> Ledger {
   Ledger(
     units(100),
     units(10),
-    [0, 20, 50].map(depth => Site { depth: units(depth), allows_depot: depth != 50 }),
+    [0, 20, 50].map(depth => Site {
+      depth: units(depth),
+      allows_depot: depth != 50,
+      kept: units(if depth == 20 { kept } else { 0 }),
+    }),
     [0, cached, 0].map(units),
   )
 }
@@ -59,4 +63,18 @@ test "a cache gives what it holds, and no more" {
 
   _ = ledger.run(one_way(50, 1))
   expect ledger.run(one_way(6, base)) fails Breach.not_in_depot
+}
+
+test "a cache gives only what's above the fuel to keep" {
+  var ledger = new_ledger(cached: 30, kept: 10)
+  _ = ledger.run(one_way(50, 1))
+  expect ledger.run(one_way(21, base)) fails Breach.into_kept_fuel
+  expect ledger.run(one_way(20, base)) succeeds
+}
+
+test "a site that lacks fuel gives back what was brought, but not what it began with" {
+  var ledger = new_ledger(cached: 5, kept: 60)
+  for orders in [shuttle(70, 1, 30), one_way(20, 1)] { _ = ledger.run(orders) }
+  expect ledger.run(one_way(31, base)) fails Breach.into_kept_fuel
+  expect ledger.run(one_way(30, base)) succeeds
 }

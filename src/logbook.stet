@@ -49,6 +49,12 @@ pub spec fn Terms.stock_after(self, runs: [Run], site: Int) -> Int {
   (@cached.get(site)?.value() else 0) + runs.sum(run => run.times * gain_at(run.record, site))
 }
 
+// What may never be taken from a site: what's to be kept there, or what it began with if that's
+// less.
+pub spec fn Terms.protected_at(self, site: Int) -> Int {
+  min(@sites.get(site)?.kept.value() else 0, @cached.get(site)?.value() else 0)
+}
+
 // The trip's figures add up, it keeps within the tractor's limits, and it lays no forbidden depot.
 pub spec fn Terms.allow(self, record: Record) -> Bool {
   opaque
@@ -67,10 +73,11 @@ pub spec fn Terms.allow(self, record: Record) -> Bool {
 }
 
 // Each of the run's trips starts where the one before it ended, with what that left in the tank,
-// and takes only fuel that's there by then.
+// and takes only fuel that's there by then and isn't protected.
 pub spec fn Terms.can_follow(self, before: [Run], run: Run) -> Bool {
   record = run.record
   takes = record.orders.takes.value()
+  must_stay = max(0, @protected_at(record.from))
   run.times >= 1
     and record.from == place_after(before)
     and record.sets_out.value() == @tank_after(before) + takes
@@ -78,7 +85,7 @@ pub spec fn Terms.can_follow(self, before: [Run], run: Run) -> Bool {
       or (record.from == ends_at(record)
         and record.sets_out.value() == record.ends.value() + takes))
     and (record.from == base or every done in 0..run.times {
-      takes <= @stock_after(before, record.from) + done * gain_at(record, record.from)
+      takes + must_stay <= @stock_after(before, record.from) + done * gain_at(record, record.from)
     })
 }
 

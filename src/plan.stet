@@ -28,13 +28,13 @@ pub fn Plan.cost(self) -> Fraction {
 pub fn Plan.trip_count(self) -> Int { @runs.sum(run => run.times) }
 
 // Why some trips aren't a plan, besides the ledger's reasons.
-pub type Shortfall = missed_goal | not_home
+pub type Shortfall = missed_goal | not_home | not_stocked
 
 pub spec fn is_within_limits(record: Record, books: Ledger) -> Bool {
   books.reserve.value() <= record.ends.value() <= record.sets_out.value() <= books.capacity.value()
 }
 
-// Rules 1 to 6 of NOTES.md.
+// Rules 1 to 6, 12 and 13 of NOTES.md.
 pub spec fn Plan.is_for(self, traverse: Traverse) -> Bool {
   // Each site's depth, its cache and whether it allows a depot are those of the traverse.
   has_true_sites = @scale.value() > 0
@@ -45,6 +45,11 @@ pub spec fn Plan.is_for(self, traverse: Traverse) -> Bool {
     and account_for(@runs, @books)
     and (any run in @runs { gets_to(run, @points, traverse.goal_km) })
     and @books.at == base
+    and is_stocked(@books)
+}
+
+pub spec fn is_stocked(books: Ledger) -> Bool {
+  every index, site in books.sites { books.stocks[index].value() >= site.kept.value() }
 }
 
 pub spec fn gets_to(run: Run, points: [Point], km: Fraction) -> Bool {
@@ -96,8 +101,17 @@ pub fn drive(traverse: Traverse, trips: [Trip]) -> Plan {
   }
 
   if books.at != base { fail Shortfall.not_home }
+  check_stocks(books)
   proof runs_are_within_limits(runs, books)
   Plan { scale, points, books, runs }
+}
+
+fn check_stocks(books: Ledger) {
+  claim succeeds == is_stocked(books)
+
+  for index, site in books.sites {
+    if books.stocks[index].compare(site.kept) < 0 { fail Shortfall.not_stocked }
+  }
 }
 
 proof fn runs_are_within_limits(runs: [Run], books: Ledger) {
@@ -109,7 +123,7 @@ proof fn runs_are_within_limits(runs: [Run], books: Ledger) {
 
 fn common_scale(traverse: Traverse, trips: [Trip], points: [Point]) -> Integer {
   var amounts: List<Fraction> = [traverse.capacity, traverse.reserve]
-  for point in points { amounts.extend([point.depth, point.cached]) }
+  for point in points { amounts.extend([point.depth, point.cached, point.kept]) }
   for trip in trips { amounts.extend([trip.takes, trip.leaves]) }
   fraction.common_denominator(amounts)
 }

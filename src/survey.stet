@@ -1,44 +1,61 @@
 // Finds what the traverse says of each place where the tractor stops, and opens the books with it.
 import big { Integer }
+import ./caches { Cache }
 import ./fraction { Fraction, is_less, is_same }
 import ./ledger { Ledger, Site, base }
 import ./logbook { Terms, terms_of }
 import ./route
 import ./traverse { Traverse }
 
-pub data Point { km: Fraction, depth: Fraction, cached: Fraction, allows_depot: Bool }
+pub data Point {
+  km: Fraction,
+  depth: Fraction,
+  cached: Fraction,
+  kept: Fraction,
+  allows_depot: Bool,
+}
 
 pub spec fn Point.is_true_to(self, traverse: Traverse) -> Bool {
   traverse.route.has_depth(@km, @depth)
     and traverse.caches.hold(@km, @cached)
+    and traverse.kept.hold(@km, @kept)
     and @allows_depot == not traverse.forbidden.forbid(@km)
 }
 
-// The points begin at the base, and take in every cache. No two are at the same km, so no cache is
-// counted twice.
+// The points begin at the base, and take in every cache and every place where fuel is kept. No two
+// are at the same km, so no cache is counted twice.
 pub spec fn is_survey_of(points: [Point], traverse: Traverse) -> Bool {
   opaque
   points.size > 0
     and points[base].km.top() == 0
     and (every point in points { point.is_true_to(traverse) })
     and (every index in 1..points.size { is_less(points[index - 1].km, points[index].km) })
-    and every cache in traverse.caches.all {
-      any point in points { is_same(point.km, cache.km) }
-    }
+    and take_in(points, traverse.caches.all)
+    and take_in(points, traverse.kept.all)
 }
 
-// Returns the base, the caches and the stops, which are depths.
+pub spec fn take_in(points: [Point], places: [Cache]) -> Bool {
+  every place in places {
+    any point in points { is_same(point.km, place.km) }
+  }
+}
+
+// Returns the base, the caches, the places where fuel is kept, and the stops, which are depths.
 pub fn find_points(traverse: Traverse, stops: [Fraction]) -> List<Point> {
   claim is_survey_of(result, traverse)
 
   at_caches = traverse.caches.all.map(cache => traverse.route.depth_at(cache.km))
+  at_kept = traverse.kept.all.map(kept => traverse.route.depth_at(kept.km))
   var wanted = copy at_caches
+  wanted.extend(at_kept)
   wanted.extend(stops)
   wanted.push(Fraction(0))
   spec at_base = wanted[wanted.size - 1]
   depths = in_order(wanted)
   points = depths.map(depth => point_at(traverse, depth))
-  proof km_follow_depths(traverse, points, depths, at_base, at_caches)
+  proof places_follow_depths(traverse, points, depths, traverse.caches.all, at_caches)
+  proof places_follow_depths(traverse, points, depths, traverse.kept.all, at_kept)
+  proof km_follow_depths(traverse, points, depths, at_base)
   points
 }
 
@@ -47,7 +64,8 @@ fn point_at(traverse: Traverse, depth: Fraction) -> Point {
 
   km = traverse.route.km_at(depth)
   cached = traverse.caches.amount_at(km)
-  Point { km, depth, cached, allows_depot: traverse.forbidden.around(km) is none }
+  kept = traverse.kept.amount_at(km)
+  Point { km, depth, cached, kept, allows_depot: traverse.forbidden.around(km) is none }
 }
 
 spec fn has_value(numbers: [Fraction], number: Fraction) -> Bool {
@@ -96,6 +114,7 @@ pub spec fn Point.is_entered_as(self, site: Site, cached: Integer, scale: Int) -
   opaque
   @depth.equals(site.depth.value(), scale)
     and @cached.equals(cached.value(), scale)
+    and @kept.equals(site.kept.value(), scale)
     and site.allows_depot == @allows_depot
 }
 
@@ -110,7 +129,8 @@ pub fn open_books(traverse: Traverse, points: [Point], scale: Integer) -> Ledger
       points[done].is_entered_as(sites[done], cached[done], scale.value())
     }
 
-    sites.push(Site { depth: point.depth.scaled(scale), allows_depot: point.allows_depot })
+    (depth, kept) = (point.depth.scaled(scale), point.kept.scaled(scale))
+    sites.push(Site { depth, allows_depot: point.allows_depot, kept })
     cached.push(point.cached.scaled(scale))
   }
 
@@ -123,15 +143,11 @@ proof fn km_follow_depths(
   points: [Point],
   depths: [Fraction],
   at_base: Fraction,
-  at_caches: [Fraction],
 ) {
-  require points.size == depths.size, at_caches.size == traverse.caches.all.size, is_rising(depths)
+  require points.size == depths.size, is_rising(depths)
   require every i, point in points { point.depth == depths[i] and point.is_true_to(traverse) }
   require at_base.top() == 0, has_value(depths, at_base)
-  require every i, cache in traverse.caches.all {
-    traverse.route.has_depth(cache.km, at_caches[i]) and has_value(depths, at_caches[i])
-  }
-
+  require take_in(points, traverse.caches.all), take_in(points, traverse.kept.all)
   claim is_survey_of(points, traverse)
 
   way = traverse.route
@@ -146,12 +162,30 @@ proof fn km_follow_depths(
       points[i].depth,
     )
   }
+}
 
-  prove every i, cache in traverse.caches.all {
-    any point in points { is_same(point.km, cache.km) }
+// A place whose depth was chosen has a point at its km.
+proof fn places_follow_depths(
+  traverse: Traverse,
+  points: [Point],
+  depths: [Fraction],
+  places: [Cache],
+  at_places: [Fraction],
+) {
+  require points.size == depths.size, at_places.size == places.size
+  require every i, point in points { point.depth == depths[i] and point.is_true_to(traverse) }
+  require every i, place in places {
+    traverse.route.has_depth(place.km, at_places[i]) and has_value(depths, at_places[i])
+  }
+
+  claim take_in(points, places)
+
+  way = traverse.route
+  prove every i, place in places {
+    any point in points { is_same(point.km, place.km) }
   } by {
-    if depths.find_where(depth => is_same(depth, at_caches[i])) is some(at) {
-      route.farther_is_deeper(way, points[at].km, points[at].depth, cache.km, at_caches[i])
+    if depths.find_where(depth => is_same(depth, at_places[i])) is some(at) {
+      route.farther_is_deeper(way, points[at].km, points[at].depth, place.km, at_places[i])
     }
   }
 }

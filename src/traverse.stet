@@ -11,6 +11,7 @@ pub data Traverse {
   route: Route,
   forbidden: Zones,
   caches: Caches,
+  kept: Caches,  // What has to lie at each of these places when the tractor is home.
 }
 
 // A full load: the most that the tractor can burn or hand over before it has to take on more.
