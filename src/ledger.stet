@@ -86,21 +86,42 @@ pub fn Ledger.new(capacity: Integer, reserve: Integer, sites: [Site], cached: [I
   }
 }
 
-// How much less lies at all the sites than at the start.
+// The total loss of the sites that hold less than at the start.
 pub fn Ledger.drawn_from_caches(self) -> Integer {
-  claim result.value() == total(@cached) - total(@stocks)
+  claim result.value() == total_fall(@cached, @stocks)
 
-  // Fuel drawn equals fuel burned plus fuel remaining, in the figures that are printed.
-  claim @drawn.value() + result.value() == @burned.value() + @tank.value()
-
-  add_up(@cached).sub(add_up(@stocks))
+  add_up_falls(@cached, @stocks)
 }
 
-fn add_up(amounts: [Integer]) -> Integer {
-  claim result.value() == total(amounts)
+// The total gain of the sites that hold more than at the start.
+pub fn Ledger.delivered(self) -> Integer {
+  claim result.value() == total_fall(@stocks, @cached)
+
+  // Fuel drawn equals fuel burned, delivered and remaining, in the figures that are printed.
+  claim @drawn.value() + @drawn_from_caches().value()
+    == @burned.value() + result.value() + @tank.value()
+
+  add_up_falls(@stocks, @cached)
+}
+
+// How far the amounts fell in all, not counting those that rose.
+pub spec fn total_fall(before: [Integer], after: [Integer]) -> Int {
+  require before.size == after.size
+
+  range_list(0, before.size).sum(site => max(0, before[site].value() - after[site].value()))
+}
+
+fn add_up_falls(before: [Integer], after: [Integer]) -> Integer {
+  require before.size == after.size
+  claim result.value() == total_fall(before, after)
+  claim result.value() - total_fall(after, before) == total(before) - total(after)
 
   var sum = Integer.from_int(0)
-  for amount in amounts { sum = sum.add(amount) }
+  for site, amount in before {
+    fall = amount.sub(after[site])
+    if not is_negative(fall) { sum = sum.add(fall) }
+  }
+
   sum
 }
 

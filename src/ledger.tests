@@ -78,3 +78,10 @@ test "a site that lacks fuel gives back what was brought, but not what it began 
   expect ledger.run(one_way(31, base)) fails Breach.into_kept_fuel
   expect ledger.run(one_way(30, base)) succeeds
 }
+
+test "one site's gain isn't set against another's loss" {
+  sites = [0, 20, 30].map(depth => Site { depth: units(depth), allows_depot: true, kept: units(0) })
+  var ledger = Ledger(units(100), units(0), sites, [0, 70, 4].map(units))
+  for orders in [one_way(20, 1), shuttle(45, 2, 25), one_way(20, base)] { _ = ledger.run(orders) }
+  expect (ledger.drawn_from_caches(), ledger.delivered()) == (units(65), units(25))
+}
