@@ -7,12 +7,12 @@
 import ./fraction { Fraction, larger, smaller }
 import ./haul { haul_home }
 import ./legs { Ground, Obstacle, is_too_long_to_shuttle }
-import ./solver { Outlook, Problem, Stock, total }
+import ./solver { Outlook, Problem, Stock, usable_fuel }
 import ./zones { Zone }
 
 // Working out a few loads is usually enough to find a zone, and is much quicker.
 pub fn find_obstacle(problem: Problem, effort: Int = 100) -> Obstacle {
-  if total(problem.caches).is_below(problem.ground.most_moved()) {
+  if usable_fuel(problem.stocks).is_below(problem.ground.most_moved()) {
     return find_surely(problem, effort)
   }
 
@@ -38,7 +38,7 @@ fn find_surely(problem: Problem, effort: Int) -> Obstacle {
 
 // Beyond a wide zone, there's no fuel to move but one load and the caches.
 fn fuel_beyond_a_zone(problem: Problem) -> Fraction {
-  problem.ground.load.plus(total(problem.caches))
+  problem.ground.load.plus(usable_fuel(problem.stocks))
 }
 
 // What to assume of loads that are too many to work out.
@@ -55,7 +55,7 @@ fn find_with_effort(problem: Problem, effort: Int, guess: Guess) -> Obstacle {
 
   // There's an outlook for each place to turn that hasn't been ruled out.
   var turns = problem.turns(), outlooks = List<Outlook>()
-  for stop in reverse stops(problem.caches, wide) {
+  for stop in reverse stops(problem.stocks, wide) {
     if stop.at.is_below(nearest.from) { break }
     for turn in turns.split_off(turns.partition_point(turn => turn.is_below(stop.at))) {
       outlooks.push(Outlook { at: turn })
@@ -72,7 +72,7 @@ fn find_with_effort(problem: Problem, effort: Int, guess: Guess) -> Obstacle {
     }
 
     if next.is_empty() and turns.is_empty() {
-      return :too_wide(Zone { from: stop.at, to: smaller(outlooks[0].at, problem.goal) })
+      return :too_wide(Zone { from: stop.at, to: smaller(outlooks[0].at, problem.reach()) })
     }
 
     outlooks = next
@@ -85,9 +85,9 @@ fn is_wide(ground: Ground, zone: Zone) -> Bool {
   is_too_long_to_shuttle(ground.load, zone.to.minus(zone.from))
 }
 
-// Returns the caches and the zones' edges, in order.
-fn stops(caches: [Stock], zones: [Zone]) -> List<Stock> {
-  var all = copy caches
+// Returns the stocks and the zones' edges, in order.
+fn stops(stocks: [Stock], zones: [Zone]) -> List<Stock> {
+  var all = copy stocks
   for zone in zones {
     for at in [zone.from, zone.to] { all.push(Stock { at, amount: Fraction(0) }) }
   }

@@ -75,6 +75,7 @@ pub fn Fraction.abs(self) -> Fraction {
 
 pub fn Fraction.is_zero(self) -> Bool { @numerator.is_zero() }
 pub fn Fraction.is_positive(self) -> Bool { @numerator.sign() > 0 }
+pub fn Fraction.is_negative(self) -> Bool { @numerator.sign() < 0 }
 
 pub spec fn is_less(a: Fraction, b: Fraction) -> Bool {
   opaque

@@ -23,7 +23,7 @@ pub fn in_depths(traverse: Traverse, max_loads: Int) -> Problem {
   })
 
   ground = Ground { load: traverse.load(), max_loads, zones: Zones(all) }
-  caches =
+  stocks =
     traverse.caches.all.map(cache => Stock { at: route.depth_at(cache.km), amount: cache.amount })
-  Problem { ground, goal: route.depth_at(traverse.goal_km), caches }
+  Problem { ground, goal: route.depth_at(traverse.goal_km), stocks }
 }

@@ -8,8 +8,11 @@ pub data World {
   depths: List<Int>,
   caches: List<Int>,
   goal: Size,
-  max_loads: Int? = none,  // In each direction, between one site and the next.
+  kept: Map<Int, Int> = Map(),  // What has to lie at each of these sites in the end.
+  max_loads: Int? = none,       // In each direction, between one site and the next.
 }
+
+pub fn World.kept_at(self, site: Int) -> Int { @kept.get(site) else 0 }
 
 // The tractor empties its tank wherever it stops, since it can always take the fuel back.
 data State {
@@ -26,7 +29,8 @@ pub fn World.can_be_done(self, budget: Int) -> Bool {
   start.stocks[0] = budget
   var seen = Set<State>(), waiting: List<State> = [start]
   while waiting.pop() is some(state) {
-    if state.has_been and state.at == 0 { return true }
+    is_home = state.has_been and state.at == 0
+    if is_home and @kept.all((site, litres) => state.stocks[site] >= litres) { return true }
     for next in @moves(state) {
       if not seen.has(next) {
         _ = seen.add(next)
@@ -39,11 +43,12 @@ pub fn World.can_be_done(self, budget: Int) -> Bool {
 }
 
 fn World.moves(self, state: State) -> List<State> {
+  usable = state.stocks[state.at] - min(@kept_at(state.at), @caches[state.at])
   var moves = List<State>()
   for to in [state.at - 1, state.at + 1] {
     depth = @depths.get(to) else continue
     burn = (depth - @depths[state.at]).abs()
-    for carried in burn..=min(@load, state.stocks[state.at]) {
+    for carried in burn..=min(@load, usable) {
       // A crossing that arrives with nothing, as when a shuttle comes back, isn't a load.
       var loads = copy state.loads
       if @max_loads is some(limit) and carried > burn {
@@ -70,5 +75,17 @@ pub fn random_world(edit rng: random.Rng) -> World {
   }
 
   world.goal = max(rng.below(world.depths.size), 1 + rng.below(world.depths.size - 1))
+  world
+}
+
+// Where there's no way, the search has to try them all, which is slow if there's much fuel to move.
+pub fn world_that_keeps_fuel(edit rng: random.Rng) -> World {
+  var world = random_world(edit rng)
+  while world.caches.sum() > 18 { world = random_world(edit rng) }
+  for _ in 0..1 + rng.below(3) {
+    site = 1 + rng.below(world.depths.size - 1)
+    world.kept[site] = 1 + rng.below(world.caches[site] + 5)
+  }
+
   world
 }

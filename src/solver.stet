@@ -4,15 +4,28 @@
 // with two amounts: what's *needed* from the base's side to go on, and what's *spare* from the
 // caches farther out when the tractor comes back. A cache meets as much of the need as it can, and
 // the rest of it is spare. Where the spare fuel runs dry, the way home adds to the need.
+//
+// A place that lacks fuel is filled from what's spare, and the rest adds to the need. Saving the
+// spare fuel for later would only mean carrying some out and some home over the same ground.
 import ./diagnosis
 import ./fraction { Fraction, larger }
 import ./haul { haul_home }
 import ./legs { Demand, Ground, Leg, Obstacle }
 
+// The fuel that may be used at a point. If it's negative, that much has to be delivered there.
 pub data Stock { at: Fraction, amount: Fraction }
 
-// The caches are in order. None is at the base, in a zone, or at the same point as another.
-pub data Problem { ground: Ground, goal: Fraction, caches: List<Stock> = [] }
+pub fn Stock.lacks_fuel(self) -> Bool { @amount.is_negative() }
+
+pub fn Stock.lack(self) -> Fraction { larger(@amount.negated(), Fraction(0)) }
+
+// The stocks are in order. None is at the base, in a zone, or at the same point as another.
+pub data Problem { ground: Ground, goal: Fraction, stocks: List<Stock> = [] }
+
+// How far the tractor has to go: to the goal, and to each place that lacks fuel.
+pub fn Problem.reach(self) -> Fraction {
+  larger(@goal, @stocks.last_where(stock => stock.lacks_fuel())?.at else @goal)
+}
 
 // The legs are in the order that they're driven.
 pub data Solution { outward: List<Leg>, homeward: List<Leg> }
@@ -30,8 +43,9 @@ pub fn solve(problem: Problem) -> Solution {
 // The places where it may be best to turn for home, in order. Going on from one of them can only
 // pay if the caches on the way hold more than it burns to get there and back.
 pub fn Problem.turns(self) -> List<Fraction> {
-  var turns: List<Fraction> = [@goal], found = Fraction(0)
-  for cache in @caches.filter(cache => cache.at.is_above(@goal)) {
+  reach = @reach()
+  var turns: List<Fraction> = [reach], found = Fraction(0)
+  for cache in @stocks.filter(stock => stock.at.is_above(reach)) {
     found = found.plus(cache.amount)
     if found.is_above(cache.at.minus(turns[turns.size - 1]).times(Fraction(2))) {
       turns.push(cache.at)
@@ -49,8 +63,10 @@ fn Problem.best_outward_legs(self) -> List<Leg>? {
     stops = @stops_as_far_as(turn)
     outward = if best is some(other) { @to_beat(cost_of(other), turn) } else { @ground }
 
-    // Neither this turn nor a farther one can cost less than it takes just to get here.
-    least = cost_of(one_way_legs(outward, stops, turn)) catch Obstacle(_) { break }
+    // Neither this turn nor a farther one can cost less than it takes just to get here. What's
+    // lacking on the way doesn't count, since it may be brought from farther out.
+    sources = stops.filter(stop => not stop.lacks_fuel())
+    least = cost_of(one_way_legs(outward, sources, turn)) catch Obstacle(_) { break }
     if not beats(least, best) { break }
 
     legs = @outward_legs(outward, stops, turn) catch Obstacle(_) { continue }
@@ -65,20 +81,23 @@ fn beats(cost: Fraction, best: List<Leg>?) -> Bool {
   if best is some(legs) { cost.is_below(cost_of(legs)) } else { true }
 }
 
-// Returns the base, and then the caches.
+// Returns the base, and then the stocks.
 fn Problem.stops_as_far_as(self, turn: Fraction) -> List<Stock> {
   [Stock { at: Fraction(0), amount: Fraction(0) }]
-    + @caches.filter(cache => not cache.at.is_above(turn))
+    + @stocks.filter(stock => not stock.at.is_above(turn))
 }
 
 // A plan that costs less has no more to carry out than that, and the caches before the turn.
 fn Problem.to_beat(self, cost: Fraction, turn: Fraction) -> Ground {
-  @ground.limited_to(cost.plus(total(@caches.filter(cache => cache.at.is_below(turn)))))
+  @ground.limited_to(cost.plus(usable_fuel(@stocks.filter(stock => stock.at.is_below(turn)))))
 }
 
-pub fn total(stocks: [Stock]) -> Fraction {
+pub fn usable_fuel(stocks: [Stock]) -> Fraction {
   var sum = Fraction(0)
-  for stock in stocks { sum = sum.plus(stock.amount) }
+  for stock in stocks {
+    if not stock.lacks_fuel() { sum = sum.plus(stock.amount) }
+  }
+
   sum
 }
 
@@ -92,7 +111,13 @@ pub fn Outlook.demand(self, stop: Stock, balance: Fraction) -> Demand {
 
 // The outlook from this stock, if the legs that go on from it use up `sets_out`.
 pub fn Stock.outlook(self, sets_out: Fraction, balance: Fraction) -> Outlook {
-  spare = larger(balance, Fraction(0)).plus(@amount.excess_over(sets_out))
+  brought_back = larger(balance, Fraction(0))
+  if @lacks_fuel() {
+    needed = sets_out.plus(@lack().excess_over(brought_back))
+    return Outlook { at: @at, needed, spare: brought_back.excess_over(@lack()) }
+  }
+
+  spare = brought_back.plus(@amount.excess_over(sets_out))
   Outlook { at: @at, needed: sets_out.excess_over(@amount), spare }
 }
 
@@ -108,7 +133,7 @@ fn Problem.outward_legs(self, outward: Ground, stops: [Stock], turn: Fraction) -
   }
 }
 
-// Returns none if the tractor runs dry where a higher limit on the way home might have helped.
+// Returns none if the spare fuel runs out where a higher limit on the way home might have helped.
 fn Problem.legs_hauling(
   self,
   homeward: Ground,
@@ -122,7 +147,7 @@ fn Problem.legs_hauling(
     haul = haul_home(homeward, outlook.spare, outlook.at, stop.at)
     if has_room and outlook.spare.is_above(homeward.most_moved()) { could_haul_more = true }
     if haul.is_choked { could_haul_more = false }
-    if could_haul_more and haul.balance.is_below(Fraction(0)) { return none }
+    if could_haul_more and haul.balance.is_below(stop.lack()) { return none }
 
     last_first.append(outward.work_back(stop.at, outlook.demand(stop, haul.balance)))
     outlook = stop.outlook(last_first.last()?.needs() else Fraction(0), haul.balance)
@@ -131,14 +156,15 @@ fn Problem.legs_hauling(
   last_first.reversed()
 }
 
-// Returns the fuel that the outward legs leave at each point that has any, in order.
+// Returns the fuel that the outward legs leave at each point that has any, in order. It's negative
+// where some is still lacking.
 fn Problem.left_behind(self, outward: [Leg]) -> List<Stock> {
-  cached = Map.of(@caches, cache => (cache.at, cache.amount))
+  cached = Map.of(@stocks, stock => (stock.at, stock.amount))
   var stocks = List<Stock>()
   for index, leg in outward {
     taken_on = outward.get(index + 1)?.needs() else Fraction(0)
     amount = leg.delivers.plus(cached.get(leg.to) else Fraction(0)).minus(taken_on)
-    if amount.is_positive() { stocks.push(Stock { at: leg.to, amount }) }
+    if not amount.is_zero() { stocks.push(Stock { at: leg.to, amount }) }
   }
 
   stocks

@@ -1,6 +1,6 @@
 import random
 import ./helpers { number }
-import ./search { World, random_world }
+import ./search { World, random_world, world_that_keeps_fuel }
 import ./zones { Zone, Zones }
 
 fn open_ground(load: Int, goal: Fraction) -> Problem {
@@ -65,7 +65,7 @@ test "a goal may be in a zone, up to half a load from its edge" {
 fn stock(at: Int, amount: Int) -> Stock { Stock { at: Fraction(at), amount: Fraction(amount) } }
 
 fn with_cache(goal: Int, at: Int, amount: Int) -> Problem {
-  Problem { ..open_ground(120, Fraction(goal)), caches: [stock(at, amount)] }
+  Problem { ..open_ground(120, Fraction(goal)), stocks: [stock(at, amount)] }
 }
 
 test "a small cache saves more than it holds" {
@@ -89,9 +89,9 @@ test "a large cache is shuttled homeward, but only as much as is needed" {
 
 test "a cache beyond a wide zone pays for the way back" {
   var problem = with_zone(100, 0, 100)
-  problem.caches.push(stock(100, 80))
+  problem.stocks.push(stock(100, 80))
   expect solve(problem).cost() == number("120")
-  problem.caches[0] = stock(100, 79)
+  problem.stocks[0] = stock(100, 79)
   expect solve(problem) fails Obstacle.too_wide(_)
 }
 
@@ -103,8 +103,20 @@ test "the tractor goes past the goal only if a cache there saves fuel" {
 
 test "a goal deep in a zone can be passed on the way to a cache" {
   var problem = with_zone(90, 0, 100)
-  problem.caches.push(stock(100, 100))
+  problem.stocks.push(stock(100, 100))
   expect solve(problem).cost() == number("100")
+}
+
+test "the tractor stops where fuel is lacking, and goes past the goal if it must" {
+  solution =
+    solve(Problem { ..open_ground(120, number("20")), stocks: [stock(10, -5), stock(30, -7)] })
+  expect outline(solution.outward) == "10x1 30x1" and solution.cost() == number("72")
+}
+
+test "what's lacking is brought from a farther cache, however many loads it takes" {
+  var problem = with_cache(20, 10, -5000)
+  problem.stocks.push(stock(30, 1_000_000))
+  expect solve(problem).cost() == number("30")
 }
 
 // Forbids depots everywhere but at the world's sites.
@@ -114,9 +126,8 @@ fn as_problem(world: World) -> Problem {
   var between_sites = List<Zone>()
   for site in 1..world.depths.size {
     between_sites.push(zone(world.depths[site - 1], world.depths[site]))
-    if world.caches[site] > 0 {
-      problem.caches.push(stock(world.depths[site], world.caches[site]))
-    }
+    usable = world.caches[site] - world.kept_at(site)
+    if usable != 0 { problem.stocks.push(stock(world.depths[site], usable)) }
   }
 
   problem.ground.zones = Zones(between_sites)
@@ -151,4 +162,11 @@ test "no way of driving does better, in small worlds with caches" {
 test "no way of driving does better, in small worlds that allow few loads" {
   var rng = random.new(each(0..300))
   compare_with_search(World { ..random_world(edit rng), max_loads: each(1..=3) }, 20)
+}
+
+test "no way of driving does better, in small worlds that keep fuel" {
+  set_time_limit(120s)
+  var rng = random.new(each(0..600))
+  max_loads = each(none, some(1 + rng.below(3)))
+  compare_with_search(World { ..world_that_keeps_fuel(edit rng), max_loads }, 20)
 }
