@@ -19,6 +19,7 @@ table Keyword | operands: Str  | count: Int {
   stretch     | "FROM TO RATE" | 3
   cache       | "KM LITRES"    | 2
   forbid      | "FROM TO"      | 2
+  keep        | "KM LITRES"    | 2
 }
 
 // One line, which has as many numbers as its keyword takes.
@@ -34,7 +35,9 @@ pub fn parse(text: Str) -> Traverse {
     }
   }
 
-  claim if succeeds and parse_entries(text) returns lines { are_caches_of(lines, result.caches) }
+  claim if succeeds and parse_entries(text) returns lines {
+    are_amounts_of(lines, :cache, result.caches) and are_amounts_of(lines, :keep, result.kept)
+  }
 
   entries = parse_entries(text)
   capacity = parse_capacity(entries)
@@ -43,7 +46,8 @@ pub fn parse(text: Str) -> Traverse {
   goal_km = parse_km(required(entries, :goal), route)
   forbidden = parse_zones(entries)
   caches = parse_caches(entries, route, forbidden)
-  Traverse { capacity, reserve, goal_km, route, forbidden, caches, kept: Caches() }
+  kept = parse_kept(entries, route, forbidden)
+  Traverse { capacity, reserve, goal_km, route, forbidden, caches, kept }
 }
 
 fn parse_entries(text: Str) -> List<Entry> {
@@ -196,28 +200,29 @@ fn parse_zones(entries: [Entry]) -> Zones {
 }
 
 spec fn Entry.gives(self, cache: Cache) -> Bool {
-  @keyword == :cache and @numbers is [km, amount, ..] and cache.km == km and cache.amount == amount
+  @numbers is [km, amount, ..] and cache.km == km and cache.amount == amount
 }
 
-// Each cache holds just what one line says, and each line that gives any fuel has its cache.
-spec fn are_caches_of(entries: [Entry], caches: Caches) -> Bool {
+// Each amount is just what one line with that keyword says, and no such line is left out unless it
+// says 0.
+spec fn are_amounts_of(entries: [Entry], keyword: Keyword, caches: Caches) -> Bool {
   (every cache in caches.all {
-    any entry in entries { entry.gives(cache) }
+    any entry in entries { entry.keyword == keyword and entry.gives(cache) }
   })
     and every entry in entries {
-      if entry.keyword == :cache and entry.numbers is [_, amount, ..] and amount.top() > 0 {
+      if entry.keyword == keyword and entry.numbers is [_, amount, ..] and amount.top() > 0 {
         any cache in caches.all { entry.gives(cache) }
       }
     }
 }
 
 fn parse_caches(entries: [Entry], route: Route, forbidden: Zones) -> Caches {
-  claim if succeeds { are_caches_of(entries, result) }
+  claim if succeeds { are_amounts_of(entries, :cache, result) }
 
   var found = Caches()
   lines = in_order(entries, :cache)
   for index, entry in lines {
-    invariant are_caches_of(lines[..index], found)
+    invariant are_amounts_of(lines[..index], :cache, found)
 
     (km, amount) = (parse_km(entry, route), entry.numbers[1])
     if lines.get(index - 1) is some(before) and before.numbers[0] == km {
@@ -235,6 +240,33 @@ fn parse_caches(entries: [Entry], route: Route, forbidden: Zones) -> Caches {
   }
 
   found
+}
+
+fn parse_kept(entries: [Entry], route: Route, forbidden: Zones) -> Caches {
+  claim if succeeds { are_amounts_of(entries, :keep, result) }
+
+  var kept = Caches()
+  lines = in_order(entries, :keep)
+  for index, entry in lines {
+    invariant are_amounts_of(lines[..index], :keep, kept)
+
+    if entry.numbers[0].is_zero() { fail entry.mistake("fuel can't be kept at the base") }
+    (km, amount) = (parse_km(entry, route), entry.numbers[1])
+    if lines.get(index - 1) is some(before) and before.numbers[0] == km {
+      fail entry.mistake("fuel to keep at km {km} was already given on line {before.line}")
+    }
+
+    if forbidden.around(km) is some(zone) {
+      fail entry.mistake(
+        "fuel can't be kept where depots are forbidden, from km {zone.from} to {zone.to}"
+      )
+    }
+
+    // allow(slow-guard): its only loop is over the digits of two numbers.
+    if amount.is_positive() { kept.add(Cache { km, amount }) }
+  }
+
+  kept
 }
 
 // Returns an entry's first number, which has to be a point on the route other than the base.

@@ -41,7 +41,7 @@ test "there's no reserve unless one is stated" { expect parse(valid).reserve.is_
 
 test "a line that can't be read" {
   expect complaint(valid + "tank 5")
-    == `4: "tank" isn't one of capacity, reserve, goal, stretch, cache, forbid`
+    == `4: "tank" isn't one of capacity, reserve, goal, stretch, cache, forbid, keep`
   expect complaint(valid + "stretch 60 70") == `4: expected "stretch FROM TO RATE"`
   expect complaint(valid + "reserve 5 L") == `4: expected "reserve LITRES"`
   expect complaint(valid + "reserve -5") == `4: "-5" isn't a number such as 12, 1.25 or 4/3`
@@ -113,6 +113,30 @@ test "caches are refused just if a km is repeated, with the first two lines at t
   expect complaint(text) == "accepted"
 }
 
+test "the fuel to keep is put in order, and keeping 0 is ignored" {
+  kept = parse(valid + "keep 60 5\nkeep 20 0\ncache 10 9\nkeep 10.0 2").kept
+  expect kept.all.map(each => "{each.km}: {each.amount}") == ["10: 2", "60: 5"]
+  expect parse(valid + "keep 20 0") == parse(valid)
+}
+
+test "fuel has to be kept on the route, outside the zones, and by one line" {
+  litres = each(0, 5)
+  expect complaint(valid + "keep 10") == `4: expected "keep KM LITRES"`
+  expect complaint(valid + "keep 0 {litres}") == "4: fuel can't be kept at the base"
+  expect complaint(valid + "keep 61 {litres}") == "4: no stretch covers km 60 to 61"
+  expect complaint(valid + "keep 40 {litres}\nkeep 55 {litres}\nforbid 40 55") == "accepted"
+  expect complaint(valid + "keep 50 {litres}\nforbid 40 55")
+    == "4: fuel can't be kept where depots are forbidden, from km 40 to 55"
+  expect complaint(valid + "keep 10.0 {litres}\nkeep 20/2 7\nkeep 10 1")
+    == "5: fuel to keep at km 10 was already given on line 4"
+}
+
+test "mistakes in the fuel to keep come last, and lowest km first" {
+  expect complaint(valid + "keep 0 1\ncache 61 5") == "5: no stretch covers km 60 to 61"
+  expect complaint(valid + "keep 61 1\nkeep 30 1\nkeep 30 1\nkeep 15 1\nforbid 10 20")
+    == "7: fuel can't be kept where depots are forbidden, from km 10 to 20"
+}
+
 // A number between `whole` and the next, as it's written in full.
 fn in_full(edit rng: random.Rng, whole: Int) -> Text {
   if rng.below(4) == 0 { return "{7 * whole + 1 + rng.below(6)}/7" }
@@ -128,6 +152,7 @@ test "every message gives its numbers in full" {
   gap = "no stretch covers km {near} to {far}"
   expect complaint(route + "stretch {far} 99 1") == "5: {gap}"
   expect complaint(route + "cache {far} 1") == "5: {gap}"
+  expect complaint(route + "keep {far} 1") == "5: {gap}"
   expect complaint(route.replace("goal 50", "goal {far}")) == "2: {gap}"
   expect complaint(route + "stretch 65 99 1")
     == "5: the stretch overlaps the one that ends at km {near}"
@@ -135,4 +160,8 @@ test "every message gives its numbers in full" {
     == "6: a cache at km {near} was already given on line 5"
   expect complaint(valid + "stretch 60 99 1\ncache 75 1\nforbid {near} {far}")
     == "5: the cache is where depots are forbidden, from km {near} to {far}"
+  expect complaint(route + "keep {near} 1\nkeep {near} 2")
+    == "6: fuel to keep at km {near} was already given on line 5"
+  expect complaint(valid + "stretch 60 99 1\nkeep 75 1\nforbid {near} {far}")
+    == "5: fuel can't be kept where depots are forbidden, from km {near} to {far}"
 }

@@ -23,7 +23,18 @@ pub fn in_depths(traverse: Traverse, max_loads: Int) -> Problem {
   })
 
   ground = Ground { load: traverse.load(), max_loads, zones: Zones(all) }
-  stocks =
-    traverse.caches.all.map(cache => Stock { at: route.depth_at(cache.km), amount: cache.amount })
-  Problem { ground, goal: route.depth_at(traverse.goal_km), stocks }
+  Problem { ground, goal: route.depth_at(traverse.goal_km), stocks: stocks(traverse) }
+}
+
+// The solver sees only what each place has over the fuel to keep there, or lacks of it.
+fn stocks(traverse: Traverse) -> List<Stock> {
+  var amounts = Map.of(traverse.caches.all, cache => (cache.km, cache.amount))
+  for kept in traverse.kept.all {
+    amounts[kept.km] = traverse.caches.amount_at(kept.km).minus(kept.amount)
+  }
+
+  var all = amounts.map((km, amount) => Stock { at: traverse.route.depth_at(km), amount })
+  all.retain(stock => not stock.amount.is_zero())
+  all.sort_with((a, b) => a.at.is_below(b.at))
+  all
 }

@@ -4,7 +4,7 @@ import ./fraction { Fraction, larger }
 import ./helpers { number }
 import ./input
 import ./legs { Obstacle }
-import ./sketch { random_sketch, reserve }
+import ./sketch { Sketch, random_sketch, reserve }
 
 test "the reserve is drawn once, and comes home" {
   plan = best_plan(input.parse("capacity 130\nreserve 10\ngoal 230\nstretch 0 230 0.5"), 100)
@@ -98,8 +98,36 @@ test "a nearer goal never costs more" {
 
 test "no plan draws less, where depots may go anywhere outside the zones" {
   var rng = random.new(each(0..1000))
-  drawn = random_sketch(edit rng)
-  max_loads = each(1, 2, 3, 5, 40)
+  compare_with_model(random_sketch(edit rng), each(1, 2, 3, 5, 40))
+}
+
+fn sketch_that_keeps_fuel(seed: Size) -> Sketch {
+  var rng = random.new(seed)
+  var drawn = random_sketch(edit rng)
+  drawn.keep_some(edit rng)
+  drawn
+}
+
+test "no plan draws less, where fuel is kept" {
+  set_time_limit(120s)
+  compare_with_model(sketch_that_keeps_fuel(each(0..1000)), each(1, 2, 3, 5, 40))
+}
+
+test "what's lacking is delivered, and no more" {
+  traverse = input.parse(sketch_that_keeps_fuel(each(0..2000)).file())
+  plan = best_plan(traverse, each(3, 30)) catch _ { return }
+  expect plan.books.tank == plan.books.reserve
+  for site, point in plan.points {
+    expect not plan.litres(plan.books.stocks[site]).is_above(larger(point.kept, point.cached))
+  }
+}
+
+test "keeping fuel never saves any" {
+  traverse = input.parse(sketch_that_keeps_fuel(each(0..500)).file())
+  expect is_no_dearer(Traverse { ..traverse, kept: Caches() }, than: traverse)
+}
+
+fn compare_with_model(drawn: Sketch, max_loads: Int) {
   usual_steps = drawn.usual_steps()
   plan = best_plan(input.parse(drawn.file()), max_loads) catch _ {
     expect not drawn.has_a_way(usual_steps, max_loads)

@@ -11,7 +11,8 @@ pub data Sketch {
   goal: Int,
   caches: List<Int>,  // What lies at each litre of the way.
   zones: List<Span>,  // In order. No two touch.
-  climb: Int,         // A km burns a litre as far as this, and a third of one from there on.
+  climb: Int,  // A km burns a litre as far as this, and a third of one from there on.
+  kept: Map<Int, Int> = Map(),  // What has to lie at each of these points in the end.
 }
 
 pub fn random_sketch(edit rng: random.Rng) -> Sketch {
@@ -36,6 +37,23 @@ pub fn random_sketch(edit rng: random.Rng) -> Sketch {
   sketch
 }
 
+// Keeps fuel at a few points: some or all of a cache, or more than is there.
+pub fn Sketch.keep_some(edit self, edit rng: random.Rng) {
+  for at, cached in copy @caches {
+    odds = if cached > 0 or at == @goal { 3 } else { @caches.size }
+    if at == 0 or @forbids(at, 1) or rng.below(odds) > 0 { continue }
+    extra = 1 + rng.below([@load / 3, 3 * @load][rng.below(2)])
+    @kept[at] = [rng.below(cached + 1), cached, cached + extra, extra][rng.below(4)]
+  }
+}
+
+// The goal, or the farthest point beyond it that lacks fuel.
+pub fn Sketch.farthest(self) -> Int {
+  max(@goal, @kept.keys().filter(at => @kept_at(at) > @caches[at]).max() else 0)
+}
+
+fn Sketch.kept_at(self, at: Int) -> Int { @kept.get(at) else 0 }
+
 // The point is counted in steps, of which there are `steps` to a litre.
 fn Sketch.forbids(self, point: Int, steps: Int) -> Bool {
   @zones.any(zone => zone.from * steps < point < zone.to * steps)
@@ -46,10 +64,11 @@ pub fn Sketch.beyond(self, start: Int) -> Sketch {
   zones = @zones.map(zone => Span { from: zone.from - start, to: zone.to - start })
   Sketch {
     load: @load,
-    goal: @goal - start,
+    goal: @farthest() - start,
     caches: [0] + @caches[start + 1..],
     zones: zones.filter(zone => zone.from >= 0),
     climb: max(1, @climb - start),
+    kept: Map.of(@kept.keys().filter(at => at > start), at => (at - start, @kept_at(at))),
   }
 }
 
@@ -65,6 +84,7 @@ pub fn Sketch.file(self) -> Text {
     if amount > 0 { text.add("cache {@km(at)} {amount}\n") }
   }
 
+  for at, amount in @kept { text.add("keep {@km(at)} {amount}\n") }
   text
 }
 
@@ -74,6 +94,10 @@ fn Sketch.world(self, steps: Int, max_loads: Int?) -> World {
   for point in 0..=(@caches.size - 1) * steps {
     if @forbids(point, steps) { continue }
     if point < @goal * steps { world.goal += 1 }
+    if point % steps == 0 and @kept.get(point / steps) is some(litres) {
+      world.kept[world.depths.size] = litres * steps
+    }
+
     world.depths.push(point)
     world.caches.push(if point % steps == 0 { @caches[point / steps] * steps } else { 0 })
   }
@@ -85,9 +109,13 @@ fn Sketch.world(self, steps: Int, max_loads: Int?) -> World {
 // the tractor either turns at the goal, or goes on to a site beyond it.
 fn Sketch.worlds(self, steps: Int, max_loads: Int?) -> List<World> {
   going_on = @world(steps, max_loads)
+  if @farthest() > @goal { return [going_on] }
   depths = going_on.depths[..going_on.goal] + [@goal * steps]
   caches = going_on.caches[..going_on.goal] + [@caches[@goal] * steps]
-  [World { ..going_on, depths, caches }, going_on]
+  var turning = World { ..going_on, depths, caches }
+  turning.kept.retain((site, _) => site < going_on.goal)
+  turning.kept[going_on.goal] = @kept_at(@goal) * steps
+  [turning, going_on]
 }
 
 // About 60 steps to a load.
