@@ -48,6 +48,10 @@ fn main() -> u8 {
   }
 
   Console.print(report.describe(traverse, plan, notation))
+  if traverse.keeps_fuel() {
+    Console.print(report.keeping_fuel(traverse, plan, options.max_loads, notation))
+  }
+
   for extra_km in options.extra_distances() {
     Console.print(report.going_farther(traverse, plan, extra_km, options.max_loads, notation))
   }

@@ -124,7 +124,7 @@ test "what's lacking is delivered, and no more" {
 
 test "keeping fuel never saves any" {
   traverse = input.parse(sketch_that_keeps_fuel(each(0..500)).file())
-  expect is_no_dearer(Traverse { ..traverse, kept: Caches() }, than: traverse)
+  expect is_no_dearer(traverse.keeping_none(), than: traverse)
 }
 
 fn compare_with_model(drawn: Sketch, max_loads: Int) {

@@ -33,12 +33,18 @@ fn Notation.show_place(self, km: Fraction, forbidden: Zones) -> Text {
 // A site in the plan's books, and the work that was done there.
 type Place { name: Text, km: Fraction, shuttles: Int = 0, laid: Integer = Integer.from_int(0) }
 
-type Report { plan: read Plan, places: List<Place>, notation: Notation }
+type Report { plan: read Plan, places: List<Place>, notation: Notation, keeps_fuel: Bool }
 
 pub fn describe(traverse: Traverse, plan: Plan, notation: Notation) -> Text {
   proved require plan.is_for(traverse)
 
-  report = Report { plan, places: places(traverse, plan), notation }
+  report = Report {
+    plan,
+    places: places(traverse, plan),
+    notation,
+    keeps_fuel: traverse.keeps_fuel(),
+  }
+
   tables = [report.place_table(traverse.forbidden), report.trip_table()].join("\n")
   warning = if tables.contains("~") { rounding_warning } else { "" }
   [report.summary(traverse) + warning, tables, report.account()].join("\n")
@@ -48,7 +54,7 @@ const rounding_warning = "Figures with ~ are rounded, and can leave the tractor 
   + "--exact gives the true ones.\n"
 
 fn places(traverse: Traverse, plan: Plan) -> List<Place> {
-  var all = List<Place>(), caches = 0, depots = 0
+  var all = List<Place>(), caches = 0, stores = 0, depots = 0
   for index, point in plan.points {
     km = point.km
     if index == base {
@@ -58,6 +64,9 @@ fn places(traverse: Traverse, plan: Plan) -> List<Place> {
     } else if not plan.books.cached[index].is_zero() {
       caches += 1
       all.push(Place { name: "cache {caches}", km })
+    } else if not point.kept.is_zero() {
+      stores += 1
+      all.push(Place { name: "store {stores}", km })
     } else {
       depots += 1
       all.push(Place { name: "depot {depots}", km })
@@ -82,9 +91,11 @@ fn Report.summary(self, traverse: Traverse) -> Text {
   goal = @notation.show_place(traverse.goal_km, traverse.forbidden)
   cost = @notation.show(@plan.cost())
   var text = "To km {goal} and home takes {cost} L from the base, in {trips_text(@plan)}.\n"
-  turn = @places[@plan.runs.map(run => run.record.orders.to).max() else panic("a plan has trips")]
+  farthest = @plan.runs.map(run => run.record.orders.to).max() else panic("a plan has trips")
+  turn = @plan.points[farthest]
   if turn.km != traverse.goal_km {
-    text.add("The tractor goes on past the goal, for the fuel in {turn.name}.\n")
+    purpose = if turn.kept.is_above(turn.cached) { "to stock" } else { "for the fuel in" }
+    text.add("The tractor goes on past the goal, {purpose} {@places[farthest].name}.\n")
   }
 
   text
@@ -94,16 +105,20 @@ fn Report.place_table(self, forbidden: Zones) -> Text {
   var rows: List<List<Text>> = [
     ["Place", "km", "Shuttles to it", "Holds at first", "Is brought", "Holds at last"],
   ]
+  if @keeps_fuel { rows[0].push("To keep") }
   for index, place in @places {
     if index == base { continue }
-    rows.push([
+    var row: List<Text> = [
       place.name,
       @notation.show_place(place.km, forbidden),
       "{place.shuttles}",
       @litres(@plan.books.cached[index]),
       @litres(place.laid),
       @litres(@plan.books.stocks[index]),
-    ])
+    ]
+
+    if @keeps_fuel { row.push(@litres(@plan.books.sites[index].kept)) }
+    rows.push(row)
   }
 
   format_table(rows, text_columns: 1)
@@ -146,14 +161,17 @@ fn Report.trip_cells(self, run: Run) -> List<Text> {
 
 fn Report.account(self) -> Text {
   books = @plan.books
-  rows: List<List<Text>> = [
+  var rows: List<List<Text>> = [
     ["Fuel", "L"],
     ["Drawn from the base", @litres(books.drawn)],
     ["Drawn from caches", @litres(books.drawn_from_caches())],
     ["Burned", @litres(books.burned)],
-    ["Remaining in the tank", @litres(books.tank)],
   ]
 
+  // The row is only left out if the account balances without it.
+  delivered = books.delivered()
+  if @keeps_fuel or not delivered.is_zero() { rows.push(["Delivered", @litres(delivered)]) }
+  rows.push(["Remaining in the tank", @litres(books.tank)])
   format_table(rows, text_columns: 1)
 }
 
@@ -162,6 +180,16 @@ fn format_table(rows: [List<Text>], text_columns: Int) -> Text {
   alignments =
     List.filled_by(rows[0].size, at => if at < text_columns { Align.left } else { Align.right })
   unicode.format_table(rows, alignments)
+}
+
+// Compares `plan` with the best one that keeps no fuel.
+pub fn keeping_fuel(traverse: Traverse, plan: Plan, max_loads: Int, notation: Notation) -> Text {
+  plain = planner.best_plan(traverse.keeping_none(), max_loads) catch _ {
+    panic("keeping no fuel rules out no plan")
+  }
+
+  extra = notation.show(plan.cost().minus(plain.cost()))
+  "Keeping fuel: {extra} L more from the base than keeping none."
 }
 
 // Compares `plan` with the best one for a goal that's `extra_km` farther, or says why there's none.

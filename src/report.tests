@@ -95,3 +95,27 @@ test "the opening paragraph ends with a warning just if a place or a trip has a 
   expect parts[0].count("Figures with ~") == (if is_rounded { 1 } else { 0 })
   expect parts[0].ends_with("--exact gives the true ones.") == is_rounded
 }
+
+test "stores are numbered by km, and their km is shown as a depot's is" {
+  traverse = input.parse(
+    "capacity 100\ngoal 20\nstretch 0 50 1\nforbid 5 10.124\ncache 25 0\ncache 30 1\n"
+      + "keep 30 2\nkeep 25 1\nkeep 20 1\nkeep 15.001 1\nkeep 10.124 1"
+  )
+
+  parts = sections(traverse, :rounded)
+  expect parts[0].contains("\nThe tractor goes on past the goal, to stock cache 1.\n")
+  expect parts[1].lines()[1..].map(row => "{row[..15]}") == [
+    "store 1  10.124",
+    "store 2  ~15.00",
+    "goal         20",
+    "store 3      25",
+    "cache 1      30",
+  ]
+}
+
+test "a cache that holds just what's kept gives the same trips as no cache" {
+  text = "capacity 100\ngoal 80\nstretch 0 100 1\n"
+  km = each(1, 20, 79, 80, 81)
+  expect sections(input.parse(text + "cache {km} 500\nkeep {km} 500"), :exact)[2]
+    == sections(input.parse(text), :exact)[2]
+}

@@ -16,3 +16,7 @@ pub data Traverse {
 
 // A full load: the most that the tractor can burn or hand over before it has to take on more.
 pub fn Traverse.load(self) -> Fraction { @capacity.minus(@reserve) }
+
+pub fn Traverse.keeps_fuel(self) -> Bool { not @kept.all.is_empty() }
+
+pub fn Traverse.keeping_none(self) -> Traverse { Traverse { ..self, kept: Caches() } }
