@@ -7,7 +7,7 @@ fn whole(number: Fraction) -> Int { "{number}".to_int() else panic("it's a whole
 
 // Any way that the model finds is a real one, but its usual grid can miss one that's very tight.
 fn finds_a_way(drawn: Sketch) -> Bool {
-  [1, 4].any(finer => drawn.has_a_way(finer * drawn.usual_steps(), none))
+  [1, 4, 8].any(finer => drawn.has_a_way(finer * drawn.usual_steps(), none))
 }
 
 fn check_reason(drawn: Sketch, obstacle: Obstacle) {
@@ -17,9 +17,9 @@ fn check_reason(drawn: Sketch, obstacle: Obstacle) {
     // No fuel at this zone's edge would be enough, with any number of loads. Past it, some would.
     :too_wide(zone) => {
       (from, to) = (whole(zone.from), whole(zone.to))
-      expect drawn.zones.any(each => each.from == from and min(each.to, drawn.goal) == to)
+      expect drawn.zones.any(each => each.from == from and min(each.to, drawn.farthest()) == to)
       expect not drawn.beyond(from).has_a_way(drawn.usual_steps(), none)
-      expect to == drawn.goal or finds_a_way(drawn.beyond(to))
+      expect to == drawn.farthest() or finds_a_way(drawn.beyond(to))
     }
   }
 }
@@ -69,6 +69,26 @@ test "however little is worked out at first, the reason is true if the caches ar
   for effort in [2, 3, 100] { expect find_obstacle(problem, effort) == obstacle }
 }
 
+test "the reason is the true one where fuel is kept" {
+  set_time_limit(120s)
+  var rng = random.new(each(0..1000))
+  var drawn = if each(false, true) {
+    sketch_with_wide_zones(edit rng)
+  } else {
+    random_sketch(edit rng)
+  }
+
+  drawn.keep_some(edit rng)
+  traverse = input.parse(drawn.file())
+  _ = planner.best_plan(traverse, [1, 2, 40][rng.below(3)]) catch obstacle {
+    check_reason(drawn, obstacle)
+
+    // It's the same however little is worked out at first, if the caches are within the limit.
+    problem = planner.in_depths(traverse, drawn.caches.sum() / drawn.load + 1)
+    expect find_obstacle(problem, effort: 1) == obstacle
+  }
+}
+
 fn verdict(lines: Str, max_loads: Int) -> Text {
   traverse = input.parse("capacity 120\nstretch 0 9000 1\n{lines}")
   _ = planner.best_plan(traverse, max_loads) catch obstacle {
@@ -101,4 +121,9 @@ test "a zone that huge caches hide from the first try is found at the full limit
   var lines = "goal 900\nforbid 0 100\ncache 900 110000"
   for km in 100..900 by 100 { lines.add("\ncache {km} 100") }
   expect verdict(lines, 100) == "loads" and verdict(lines, 1000) == "0 to 100"
+}
+
+test "a zone past the goal is in the way of a place that lacks fuel, and of no other" {
+  lines = "goal {each(5, 20)}\nforbid 10 200\ncache 200 5\nkeep 200 "
+  expect verdict(lines + "6", 50) == "10 to 200" and verdict(lines + "5", 50) == "a plan"
 }

@@ -44,7 +44,7 @@ fn main() -> u8 {
   traverse = input.parse(text) catch mistake { return stop(:bad_input, mistake.message()) }
   notation: Notation = if options.exact { :exact } else { :rounded }
   plan = planner.best_plan(traverse, options.max_loads) catch obstacle {
-    return stop(:no_plan, report.explain(obstacle, traverse, options.max_loads, notation))
+    return stop(:no_plan, report.no_plan(obstacle, traverse, options.max_loads, notation))
   }
 
   Console.print(report.describe(traverse, plan, notation))

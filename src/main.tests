@@ -506,3 +506,31 @@ test "the help gives the keep line" with scenarios {
     expect run_command("--help").stdout.contains("keep KM LITRES")
   })
 }
+
+test "says so if there's a plan without the keep lines, at the same limit" with scenarios {
+  with_tool(() => {
+    text = "capacity 100\nreserve 0\ngoal 70\nstretch 0 200 1\ncache 70 60\nforbid 10 70\n"
+    expect run_command("-", input: text + "keep 70 41\n") == refusal(
+      1,
+      "no plan gets across km 10 to 70 and home. Depots are forbidden there, and each way burns "
+        + "60 L of a load of 100 L. There is a plan without the keep lines",
+    )
+
+    keeping = two_stretches + "keep 170 100"
+    limit = "loads on each leg. --max-loads allows more"
+    expect run_command("- --max-loads 2", input: keeping)
+      == refusal(1, "no plan has at most 2 {limit}")
+    expect run_command("- --max-loads 3", input: keeping)
+      == refusal(1, "no plan has at most 3 {limit}. There is a plan without the keep lines")
+  })
+}
+
+test "going farther leaves kept fuel at its km, and never blames the keep lines" with scenarios {
+  with_tool(() => {
+    text = "capacity 100\ngoal 30\nstretch 0 200 1\nkeep 30 30\n"
+    expect run_command("- --max-loads 1", input: text).stdout.ends_with(
+      "\n1 km farther: 2 L more from the base, and 4 trips in all.\n"
+        + "10 km farther: no plan has at most 1 loads on each leg. --max-loads allows more.\n"
+    )
+  })
+}

@@ -15,6 +15,10 @@ pub fn best_plan(traverse: Traverse, max_loads: Int) -> Plan {
   plan.drive(traverse, proposed) catch broken { panic("the solver's plan was refused: {broken}") }
 }
 
+pub fn has_plan(traverse: Traverse, max_loads: Int) -> Bool {
+  in_depths(traverse, max_loads).has_solution()
+}
+
 pub fn in_depths(traverse: Traverse, max_loads: Int) -> Problem {
   route = traverse.route
   all = traverse.forbidden.all.map(zone => Zone {

@@ -212,7 +212,17 @@ pub fn going_farther(
   "{heading}: {extra} L more from the base, and {trips_text(longer)} in all."
 }
 
-pub fn explain(obstacle: Obstacle, traverse: Traverse, max_loads: Int, notation: Notation) -> Text {
+// Says why there's no plan, and whether it's for the fuel that's kept.
+pub fn no_plan(obstacle: Obstacle, traverse: Traverse, max_loads: Int, notation: Notation) -> Text {
+  reason = explain(obstacle, traverse, max_loads, notation)
+  if traverse.keeps_fuel() and planner.has_plan(traverse.keeping_none(), max_loads) {
+    return "{reason}. There is a plan without the keep lines"
+  }
+
+  reason
+}
+
+fn explain(obstacle: Obstacle, traverse: Traverse, max_loads: Int, notation: Notation) -> Text {
   match obstacle {
     :too_many_loads => "no plan has at most {max_loads} loads on each leg. --max-loads allows more"
     :too_wide(zone) => {

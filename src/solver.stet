@@ -40,6 +40,9 @@ pub fn solve(problem: Problem) -> Solution {
   Solution { outward, homeward: homeward_legs(problem.ground, problem.left_behind(outward)) }
 }
 
+// This is quicker than `solve`, since it doesn't look for a reason.
+pub fn Problem.has_solution(self) -> Bool { @best_outward_legs() is not none }
+
 // The places where it may be best to turn for home, in order. Going on from one of them can only
 // pay if the caches on the way hold more than it burns to get there and back.
 pub fn Problem.turns(self) -> List<Fraction> {
