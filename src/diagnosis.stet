@@ -6,12 +6,37 @@
 // *wide* zone can stop the tractor, which is one where a shuttle would burn its whole load.
 import ./fraction { Fraction, larger, smaller }
 import ./haul { haul_home }
-import ./legs { Ground, Obstacle, is_too_long_to_shuttle }
+import ./legs { Ground, Obstacle, crossings, is_too_long_to_shuttle }
 import ./solver { Outlook, Problem, Stock, usable_fuel }
 import ./zones { Zone }
 
 // Working out a few loads is usually enough to find a zone, and is much quicker.
-pub fn find_obstacle(problem: Problem, effort: Int = 100) -> Obstacle {
+const usual_effort = 100
+
+// Whether it's plain that there's no plan. Given far too much to deliver, the solver would haul all
+// that it may from each cache before it gave up.
+pub fn is_hopeless(problem: Problem) -> Bool {
+  lacks_too_much(problem) or find_with_effort(problem, usual_effort, :best) is :too_wide(_)
+}
+
+// This errs toward there being a plan: spare fuel comes home for nothing, and the number of loads
+// that go out doesn't grow between one stock and the next.
+fn lacks_too_much(problem: Problem) -> Bool {
+  most = problem.ground.most_moved()
+  var needed = Fraction(0)  // It's negative if there's fuel to spare.
+  for index, stock in reverse problem.stocks {
+    needed = larger(needed.minus(stock.amount), most.negated())
+    if not needed.is_positive() { continue }
+
+    length = stock.at.minus(problem.stocks.get(index - 1)?.at else Fraction(0))
+    needed = needed.plus(length.times(crossings(problem.ground.limited_to(needed).max_loads)))
+    if needed.is_above(most) { return true }
+  }
+
+  false
+}
+
+pub fn find_obstacle(problem: Problem, effort: Int = usual_effort) -> Obstacle {
   if usable_fuel(problem.stocks).is_below(problem.ground.most_moved()) {
     return find_surely(problem, effort)
   }
@@ -19,11 +44,11 @@ pub fn find_obstacle(problem: Problem, effort: Int = 100) -> Obstacle {
   // The caches may hold any number of loads, so a quick answer has to do.
   obstacle = find_with_effort(problem, effort, :best)
   if obstacle is :too_wide(_) or problem.ground.max_loads <= effort { return obstacle }
-  find_with_effort(problem, problem.ground.max_loads, :best)
+  find_surely(problem, effort)
 }
 
 // The true answer lies between the two guesses, so we work out more loads until they agree, or
-// until there's nothing left to guess.
+// until there's nothing left to guess, or the limit is reached.
 fn find_surely(problem: Problem, effort: Int) -> Obstacle {
   all_loads = problem.ground.limited_to(fuel_beyond_a_zone(problem)).max_loads
   var loads = effort

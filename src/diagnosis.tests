@@ -127,3 +127,14 @@ test "a zone past the goal is in the way of a place that lacks fuel, and of no o
   lines = "goal {each(5, 20)}\nforbid 10 200\ncache 200 5\nkeep 200 "
   expect verdict(lines + "6", 50) == "10 to 200" and verdict(lines + "5", 50) == "a plan"
 }
+
+test "a billion litres to keep is answered at once, however many loads are allowed" {
+  lines = "goal 50\nkeep 200 1000000000\n" + each("", "cache 8000 100000000\n")
+  expect verdict(lines, each(1, 1000, 10_000_000)) == "loads"
+  expect verdict(lines + "forbid 100 160", each(1000, 4_000_000_000)) == "100 to 160"
+}
+
+test "a huge cache beyond a zone that can be crossed doesn't hold up the answer" {
+  lines = "goal 300\nkeep 50 1000000000\nforbid 200 260\ncache 300 5000000000"
+  expect verdict(lines, 1_000_000) == "loads"
+}

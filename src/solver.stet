@@ -22,6 +22,8 @@ pub fn Stock.lack(self) -> Fraction { larger(@amount.negated(), Fraction(0)) }
 // The stocks are in order. None is at the base, in a zone, or at the same point as another.
 pub data Problem { ground: Ground, goal: Fraction, stocks: List<Stock> = [] }
 
+fn Problem.lacks_fuel(self) -> Bool { @stocks.any(stock => stock.lacks_fuel()) }
+
 // How far the tractor has to go: to the goal, and to each place that lacks fuel.
 pub fn Problem.reach(self) -> Fraction {
   larger(@goal, @stocks.last_where(stock => stock.lacks_fuel())?.at else @goal)
@@ -36,6 +38,10 @@ pub fn Solution.cost(self) -> Fraction { cost_of(@outward) }
 fn cost_of(outward: [Leg]) -> Fraction { outward[0].needs() }
 
 pub fn solve(problem: Problem) -> Solution {
+  if problem.lacks_fuel() and diagnosis.is_hopeless(problem) {
+    fail diagnosis.find_obstacle(problem)
+  }
+
   outward = problem.best_outward_legs() else fail diagnosis.find_obstacle(problem)
   Solution { outward, homeward: homeward_legs(problem.ground, problem.left_behind(outward)) }
 }
