@@ -67,23 +67,69 @@ pub fn Problem.turns(self) -> List<Fraction> {
 
 // A tie goes to the nearer turn.
 fn Problem.best_outward_legs(self) -> List<Leg>? {
-  var best: List<Leg>? = none
-  for turn in @turns() {
-    stops = @stops_as_far_as(turn)
-    outward = if best is some(other) { @to_beat(cost_of(other), turn) } else { @ground }
-
-    // Neither this turn nor a farther one can cost less than it takes just to get here. What's
-    // lacking on the way doesn't count, since it may be brought from farther out.
-    sources = stops.filter(stop => not stop.lacks_fuel())
-    least = cost_of(one_way_legs(outward, sources, turn)) catch Obstacle(_) { break }
+  turns = @turns()
+  var best: List<Leg>? = none, tried = 0
+  while turns.get(tried) is some(turn) {
+    // Neither this turn nor a farther one can cost less than it takes just to get here.
+    least = @cost_to_get_to(turn, @to_beat(best, turn)) else break
     if not beats(least, best) { break }
 
-    legs = @outward_legs(outward, stops, turn) catch Obstacle(_) { continue }
-    if beats(cost_of(legs), best) { best = legs }
+    // Where fuel is lacking, each of hundreds of caches may save a little more than the one before.
+    count = if tried > 0 and @lacks_fuel() {
+      1 + @count_in_reach(turns[tried + 1..], least)
+    } else {
+      1
+    }
+
+    if @improve_on(best, turns[tried..tried + count]) is some(legs) { best = legs }
     if not beats(least, best) { break }
+    tried += count
   }
 
   best
+}
+
+// What's lacking on the way doesn't count, since it may be brought from farther out.
+fn Problem.cost_to_get_to(self, turn: Fraction, outward: Ground) -> Fraction? {
+  var sources = @stops_as_far_as(turn)
+  sources.retain(stop => not stop.lacks_fuel())
+  legs = one_way_legs(outward, sources, turn) catch Obstacle(_) { return none }
+  cost_of(legs)
+}
+
+// Counts the turns that this much fuel from the base gets to, with few enough loads from the caches
+// to be quick to work out.
+fn Problem.count_in_reach(self, turns: [Fraction], fuel: Fraction) -> Int {
+  outward = @ground.limited_to(fuel.plus(@ground.load.times(Fraction(100))))
+  turns.partition_point(turn => @cost_to_get_to(turn, outward) == fuel)
+}
+
+// Some places to turn, in order. None of them costs less than these legs, which are the true ones
+// if there's just one place.
+data Shortlist { turns: List<Fraction>, legs: List<Leg> }
+
+// Returns the legs for the best of these turns, if it beats `best`. We halve the most promising
+// shortlist until it has just one turn.
+fn Problem.improve_on(self, best: List<Leg>?, turns: [Fraction]) -> List<Leg>? {
+  var open = List<Shortlist>(), parts: List<List<Fraction>> = [turns]
+  loop {
+    for part in parts {
+      outward = @to_beat(best, part[part.size - 1])
+      legs = @outward_legs(outward, part) catch Obstacle(_) { continue }
+      if beats(cost_of(legs), best) { open.push(Shortlist { turns: part, legs }) }
+    }
+
+    open.sort_with((a, b) => b.is_more_promising(a))
+    next = try open.pop()
+    if next.turns.size == 1 { return next.legs }
+    half = next.turns.size / 2
+    parts = [next.turns[..half], next.turns[half..]]
+  }
+}
+
+fn Shortlist.is_more_promising(self, other: Shortlist) -> Bool {
+  (cost, other_cost) = (cost_of(@legs), cost_of(other.legs))
+  if cost == other_cost { @turns[0].is_below(other.turns[0]) } else { cost.is_below(other_cost) }
 }
 
 fn beats(cost: Fraction, best: List<Leg>?) -> Bool {
@@ -96,8 +142,10 @@ fn Problem.stops_as_far_as(self, turn: Fraction) -> List<Stock> {
     + @stocks.filter(stock => not stock.at.is_above(turn))
 }
 
-// A plan that costs less has no more to carry out than that, and the caches before the turn.
-fn Problem.to_beat(self, cost: Fraction, turn: Fraction) -> Ground {
+// A plan that costs less has no more to carry out than `best` draws, and the caches before the
+// turn.
+fn Problem.to_beat(self, best: List<Leg>?, turn: Fraction) -> Ground {
+  cost = cost_of(best else return @ground)
   @ground.limited_to(cost.plus(usable_fuel(@stocks.filter(stock => stock.at.is_below(turn)))))
 }
 
@@ -130,14 +178,21 @@ pub fn Stock.outlook(self, sets_out: Fraction, balance: Fraction) -> Outlook {
   Outlook { at: @at, needed: sets_out.excess_over(@amount), spare }
 }
 
-// `outward` limits the legs, but not what's hauled home.
+// An outlook that's as good as turning at this cache, and as good as going on. It pretends that
+// what will be spare can meet the need now.
+fn Stock.best_of_both(self, going_on: Outlook) -> Outlook {
+  Outlook { at: @at, spare: larger(@amount, going_on.spare.minus(going_on.needed)) }
+}
+
+// Returns the legs of a `Shortlist`. `outward` limits them, but not what's hauled home.
 //
 // Each load that's hauled takes time to work out, and a large cache holds far more than is needed.
 // So we begin with just a few.
-fn Problem.outward_legs(self, outward: Ground, stops: [Stock], turn: Fraction) -> List<Leg> {
+fn Problem.outward_legs(self, outward: Ground, turns: [Fraction]) -> List<Leg> {
+  stops = @stops_as_far_as(turns[turns.size - 1])
   var homeward = Ground { ..@ground, max_loads: min(8, @ground.max_loads) }
   loop {
-    if @legs_hauling(homeward, outward, stops, turn) is some(legs) { return legs }
+    if @legs_hauling(homeward, outward, stops, turns) is some(legs) { return legs }
     homeward.max_loads = min(4 * homeward.max_loads, @ground.max_loads)
   }
 }
@@ -148,18 +203,27 @@ fn Problem.legs_hauling(
   homeward: Ground,
   outward: Ground,
   stops: [Stock],
-  turn: Fraction,
+  turns: [Fraction],
 ) -> List<Leg>? {
+  (nearest, farthest) = (turns[0], turns[turns.size - 1])
   has_room = homeward.max_loads < @ground.max_loads
-  var last_first = List<Leg>(), outlook = Outlook { at: turn }, could_haul_more = false
+  var last_first = List<Leg>(), outlook = Outlook { at: farthest }, could_haul_more = false
   for stop in reverse stops {
     haul = haul_home(homeward, outlook.spare, outlook.at, stop.at)
     if has_room and outlook.spare.is_above(homeward.most_moved()) { could_haul_more = true }
     if haul.is_choked { could_haul_more = false }
     if could_haul_more and haul.balance.is_below(stop.lack()) { return none }
 
-    last_first.append(outward.work_back(stop.at, outlook.demand(stop, haul.balance)))
+    has_choice = stop.at.is_below(farthest) and not stop.at.is_below(nearest)
+    legs = outward.work_back(stop.at, outlook.demand(stop, haul.balance)) catch obstacle {
+      if not has_choice { fail obstacle }
+      outlook = Outlook { at: stop.at, spare: stop.amount }
+      continue
+    }
+
+    last_first.append(legs)
     outlook = stop.outlook(last_first.last()?.needs() else Fraction(0), haul.balance)
+    if has_choice { outlook = stop.best_of_both(outlook) }
   }
 
   last_first.reversed()

@@ -170,3 +170,35 @@ test "no way of driving does better, in small worlds that keep fuel" {
   max_loads = each(none, some(1 + rng.below(3)))
   compare_with_search(World { ..world_that_keeps_fuel(edit rng), max_loads }, 20)
 }
+
+// Places that lack fuel, and then a long row of caches, with zones between some of them.
+fn with_many_turns(edit rng: random.Rng) -> Problem {
+  var problem = open_ground(20, Fraction(1 + rng.below(30))), at = 0
+  problem.ground.max_loads = [1, 2, 4, 12, 40][rng.below(5)]
+  (lacking, most_apart) = (1 + rng.below(3), 2 + rng.below(16))
+  for index in 0..lacking + rng.below(14) {
+    from = at
+    at += 1 + rng.below(most_apart)
+    if rng.below(4) == 0 {
+      problem.ground.zones = Zones(problem.ground.zones.all + [zone(from, at)])
+    }
+
+    amount = 1 + rng.below([8, 40, 300][rng.below(3)])
+    problem.stocks.push(stock(at, if index < lacking { -amount } else { amount }))
+  }
+
+  problem
+}
+
+test "weighing turns together finds the nearest of the cheapest, as trying each would" {
+  set_time_limit(120s)
+  var rng = random.new(each(0..2000))
+  problem = with_many_turns(edit rng)
+  var best: List<Leg>? = none
+  for turn in problem.turns() {
+    legs = problem.outward_legs(problem.ground, [turn]) catch _ { continue }
+    if beats(cost_of(legs), best) { best = legs }
+  }
+
+  expect (some(solve(problem).outward) catch _ { none }) == best
+}

@@ -35,3 +35,12 @@ code=0
 "$PROGRAM" cut_off --max-loads 5 2> err || code=$?
 [ "$code" = 1 ]
 grep -q 'no plan gets across km 10 to 1200 ' err
+
+# Each of 290 caches past the goal saves a little on the fuel to keep, and 1,000 loads are shuttled
+# homeward from a station. Trying each place to turn would take minutes.
+awk 'BEGIN {
+  print "capacity 100\nreserve 10\ngoal 100\nstretch 0 3000 0.35\nkeep 95 1000"
+  for (i = 1; i <= 300; i++) print "cache", i * 10, i == 130 ? 1700000 : 20
+}' > keeping
+timeout 60 "$PROGRAM" keeping --farther 1 > out
+grep -q '^Delivered  *1000$' out

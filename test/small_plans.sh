@@ -37,3 +37,10 @@ printf 'forbid 10 300\nforbid 320 460\n' | cat at_station - > two_zones
 timeout 10 "$PROGRAM" two_zones --max-loads 20000 2> err || code=$?
 [ "$code" = 1 ]
 grep -q 'no plan gets across km 10 to 300 ' err
+
+# A billion litres to keep is refused at once, with all those caches to try.
+code=0
+{ cat every_cache; echo keep 95 1000000000; } > billion
+timeout 10 "$PROGRAM" billion --max-loads 20000 2> err || code=$?
+[ "$code" = 1 ]
+grep -q 'allows more. There is a plan without the keep lines$' err
