@@ -9,7 +9,7 @@ import random
 import re
 import subprocess
 from collections import Counter
-from dataclasses import dataclass, replace
+from dataclasses import dataclass, field, replace
 from fractions import Fraction
 
 
@@ -22,18 +22,23 @@ class Traverse:
     caches: list  # (km, litres)
     zones: list  # (from, to)
     max_loads: int = 40
+    kept: dict = field(default_factory=dict)  # litres by km
 
     def text(self):
         lines = [f"capacity {self.capacity}", f"reserve {self.reserve}", f"goal {self.goal}"]
         lines += [f"stretch {start} {end} {rate}" for start, end, rate in self.stretches]
         lines += [f"cache {km} {litres}" for km, litres in self.caches]
         lines += [f"forbid {start} {end}" for start, end in self.zones]
+        lines += [f"keep {km} {litres}" for km, litres in self.kept.items()]
         return "\n".join(reversed(lines))
 
     def burn(self, a, b):
         low, high = sorted([a, b])
         return sum(max(0, min(high, end) - max(low, start)) * rate
                    for start, end, rate in self.stretches)
+
+    def lacking(self):
+        return [km for km, litres in self.kept.items() if litres > dict(self.caches).get(km, 0)]
 
     def forbids(self, km):
         return (any(start < km <= end for start, end in self.zones)
@@ -52,6 +57,15 @@ def random_traverse(rng):
     return traverse
 
 
+def keep_some(traverse, rng):
+    cached = dict(traverse.caches)
+    places = [traverse.goal, *cached, *rng.sample(range(1, 200), 3)]
+    kept = {km: rng.choice([rng.randint(1, 400), Fraction(rng.randint(1, 99), 7),
+                            cached.get(km, 1)])
+            for km in rng.sample(places, rng.randint(1, 4)) if not traverse.forbids(km)}
+    return replace(traverse, kept=kept)
+
+
 def run_program(traverse):
     options = ["--exact", "--max-loads", str(traverse.max_loads), "--farther", "7"]
     return subprocess.run([os.environ["PROGRAM"], "-", *options], input=traverse.text(),
@@ -67,9 +81,10 @@ def check_reason(traverse, reason):
     assert load == traverse.capacity - traverse.reserve
     assert burn == traverse.burn(start, end) >= load / 2
 
-    # It's the whole of a zone, or all of one that comes before the goal. Edges are at whole km.
-    assert start < end <= traverse.goal and not traverse.forbids(start)
-    assert end == traverse.goal or not traverse.forbids(end)
+    # It's the whole of a zone, or all of one that has to be crossed. Edges are at whole km.
+    reach = max([traverse.goal, *traverse.lacking()])
+    assert start < end <= reach and not traverse.forbids(start)
+    assert end == reach or not traverse.forbids(end)
     assert all(traverse.forbids(Fraction(n, 8)) for n in range(int(8 * start) + 1, int(8 * end)))
     assert run_program(replace(traverse, max_loads=1000)).returncode == 1
 
@@ -79,6 +94,9 @@ def printed_plan(traverse):
     run = run_program(traverse)
     if run.returncode == 1 and run.stderr.startswith("depots: no plan") and not run.stdout:
         check_reason(traverse, run.stderr.removeprefix("depots: "))
+        is_for_keeping = traverse.kept and run_program(replace(traverse, kept={})).returncode == 0
+        says_so = run.stderr.endswith(". There is a plan without the keep lines\n")
+        assert says_so == bool(is_for_keeping)
         return None
     assert run.returncode == 0, run.stderr
     return [section.splitlines() for section in run.stdout.split("\n\n")]
@@ -97,7 +115,7 @@ def follow(traverse, sections):
     stock, brought, shuttles = dict(cached), dict.fromkeys(cached, 0), dict.fromkeys(cached, 0)
     at = farthest = burned = count = 0
     tank = drawn = traverse.reserve
-    loads = Counter()
+    loads, kept, stops_going_out = Counter(), Counter(traverse.kept), set()
 
     for numbers, drive, *figures in rows(trip_table):
         takes, sets_out, burns, leaves, ends = map(Fraction, figures)
@@ -112,6 +130,7 @@ def follow(traverse, sections):
             else:
                 stock[at] -= takes
                 assert stock[at] >= 0, "took fuel that wasn't there"
+                assert stock[at] >= min(kept[at], cached[at]), "took fuel that's to be kept"
             assert tank + takes == sets_out <= traverse.capacity
             assert burns == traverse.burn(at, to) * (2 if back else 1)
             tank = sets_out - burns - leaves
@@ -121,20 +140,29 @@ def follow(traverse, sections):
             brought[to] += leaves
             shuttles[to] += bool(back)
             burned += burns
-            farthest = max(farthest, to)
+            if to > farthest:
+                stops_going_out.add(to)
+                farthest = to
             loads.update((km, to > at) for km in km_of.values() if min(at, to) <= km < max(at, to))
             at = at if back else to
 
     assert at == 0 and farthest >= traverse.goal
     assert (farthest > traverse.goal) == ("past the goal" in summary[-1])
+    turns_to_stock = farthest > traverse.goal and farthest in traverse.lacking()
+    assert turns_to_stock == ("to stock" in summary[-1])
+    assert stops_going_out >= set(traverse.lacking()) and set(km_of.values()) >= set(kept)
+    assert all(kept[km] <= stock[km] <= max(kept[km], cached[km]) for km in stock)
     assert km_of.get("goal", traverse.goal) == traverse.goal
     assert max(loads.values()) <= traverse.max_loads
     for _, km, *figures in rows(place_table):
         km = Fraction(km)
-        assert list(map(Fraction, figures)) == [shuttles[km], cached[km], brought[km], stock[km]]
-    from_caches = sum(cached.values()) - sum(stock.values())
-    assert [Fraction(row[1]) for row in rows(account)] == [drawn, from_caches, burned, tank]
-    assert drawn + from_caches == burned + tank
+        expected = [shuttles[km], cached[km], brought[km], stock[km]] + ([kept[km]] if kept else [])
+        assert list(map(Fraction, figures)) == expected
+    from_caches = sum(max(0, cached[km] - stock[km]) for km in stock)
+    delivered = sum(max(0, stock[km] - cached[km]) for km in stock)
+    expected = [drawn, from_caches, burned] + ([delivered] if kept else []) + [tank]
+    assert [Fraction(row[1]) for row in rows(account)] == expected
+    assert drawn + from_caches == burned + delivered + tank
     cost, trips = re.search(r"takes (\S+) L from the base, in ([\d,]+) trip", summary[0]).groups()
     assert Fraction(cost) == drawn and int(trips.replace(",", "")) == count
     return drawn
@@ -146,25 +174,37 @@ def check(traverse):
     if sections is None:
         return False
     drawn = follow(traverse, sections)
+    *keeping, going_farther = sections[-1]
+    if traverse.kept:
+        plain = replace(traverse, kept={})
+        pattern = r"Keeping fuel: (\S+) L more from the base than keeping none\."
+        extra = re.fullmatch(pattern, keeping.pop())
+        assert 0 <= Fraction(extra[1]) == drawn - follow(plain, printed_plan(plain))
+    assert not keeping and "keep" not in going_farther
 
     farther = replace(traverse, goal=traverse.goal + 7)
     longer = printed_plan(farther)
-    extra = re.match(r"7 km farther: (\S+) L more", sections[-1][0])
+    extra = re.match(r"7 km farther: (\S+) L more", going_farther)
     assert (extra is None) == (longer is None)
     if longer:
         assert 0 <= Fraction(extra[1]) == follow(farther, longer) - drawn
     else:
-        check_reason(farther, sections[-1][0].removeprefix("7 km farther: "))
+        check_reason(farther, going_farther.removeprefix("7 km farther: "))
     return True
 
 
-planned = 0
-for seed in range(400):
-    traverse = random_traverse(random.Random(seed))
-    try:
-        planned += check(traverse)
-        check(replace(traverse, max_loads=1 + seed % 3))
-    except AssertionError:
-        print(traverse.text())
-        raise
-assert planned >= 300, f"only {planned} traverses had a plan"
+def check_many(draw, least_planned):
+    planned = 0
+    for seed in range(400):
+        traverse = draw(random.Random(seed))
+        try:
+            planned += check(traverse)
+            check(replace(traverse, max_loads=1 + seed % 3))
+        except AssertionError:
+            print(traverse.text())
+            raise
+    assert planned >= least_planned, f"only {planned} traverses had a plan"
+
+
+check_many(random_traverse, least_planned=300)
+check_many(lambda rng: keep_some(random_traverse(rng), rng), least_planned=250)
