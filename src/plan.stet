@@ -1,7 +1,8 @@
 // A plan is a list of trips that has been driven through the ledger, from the base to the goal and
 // home. Nothing else can make one, and the figures that are printed come from its books.
 import big { Integer }
-import ./fraction { Fraction, is_less }
+import ./caches { Cache }
+import ./fraction { Fraction, is_less, is_same }
 import ./ledger { Ledger, Orders, Record, base }
 import ./logbook { Run, account_for, drive_trip, terms_of }
 import ./survey { Point }
@@ -50,6 +51,14 @@ pub spec fn Plan.is_for(self, traverse: Traverse) -> Bool {
 
 pub spec fn is_stocked(books: Ledger) -> Bool {
   every index, site in books.sites { books.stocks[index].value() >= site.kept.value() }
+}
+
+pub spec fn Plan.leaves_at_least(self, kept: Cache) -> Bool {
+  any site, point in @points {
+    is_same(point.km, kept.km)
+      and @books.stocks.get(site) is some(stock)
+      and stock.value() * kept.amount.bottom() >= kept.amount.top() * @scale.value()
+  }
 }
 
 pub spec fn gets_to(run: Run, points: [Point], km: Fraction) -> Bool {
@@ -111,6 +120,21 @@ fn check_stocks(books: Ledger) {
 
   for index, site in books.sites {
     if books.stocks[index].compare(site.kept) < 0 { fail Shortfall.not_stocked }
+  }
+}
+
+// No place is left with fewer litres than the traverse asks to keep there.
+pub proof fn no_place_is_short(plan: Plan, traverse: Traverse, kept: Cache) {
+  require plan.is_for(traverse), traverse.kept.all.has(kept)
+  claim plan.leaves_at_least(kept)
+
+  if plan.points.find_where(point => is_same(point.km, kept.km)) is some(site) {
+    (point, books, scale) = (plan.points[site], plan.books, plan.scale.value())
+    prove point.is_true_to(traverse)
+    prove point.kept == kept.amount by { unfold traverse.kept.hold(point.km, point.kept) }
+    prove point.is_entered_as(books.sites[site], books.cached[site], scale)
+    prove kept.amount.equals(books.sites[site].kept.value(), scale)
+    prove books.stocks[site].value() >= books.sites[site].kept.value()
   }
 }
 
