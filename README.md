@@ -66,9 +66,10 @@ many trips, and its figures are for each of them.
 | `capacity LITRES` | The most that the tractor can carry, in its tank and in drums. |
 | `reserve LITRES` | The part of that which it may never use. It's 0 if it's left out. |
 | `goal KM` | How far it has to get from the base. |
-| `stretch FROM TO RATE` | The litres that it burns in each km there. The stretches have to run from km 0 to the goal and the last cache, with no gap or overlap. |
+| `stretch FROM TO RATE` | The litres that it burns in each km there. The stretches have to run from km 0 to the goal, the last cache and the last place where fuel is kept, with no gap or overlap. |
 | `cache KM LITRES` | Fuel that's already there. Only one line may give each km. |
 | `forbid FROM TO` | No depot may be laid between these points. |
+| `keep KM LITRES` | At least this much must lie there when the tractor is home. Only one line may give each km. |
 
 Lines may come in any order, and `#` begins a comment. Write numbers as `12`, `1.25` or `4/3`. The
 file `-` is standard input.
@@ -81,6 +82,30 @@ file `-` is standard input.
 
 It exits with 0 if it printed a plan, 1 if there's no plan, and 2 if the file or an option is wrong.
 
+## Keeping fuel
+A `keep` line supplies a camp, stocks a cache for next season, or protects emergency fuel. It may be
+before, at or past the goal, but not inside a zone. Of a cache there, only what's above LITRES is
+used. What's lacking is delivered, from the base or from any cache, and the tractor goes past the
+goal if it must.
+
+The table of places then has a column "To keep", and a place that's neither the goal nor a cache is
+called a store. With `keep 260 200` and `keep 720 1000`, the plan for the ridge ends:
+
+    Fuel                          L
+    Drawn from the base    ~8700.57
+    Drawn from caches           100
+    Burned                 ~7700.57
+    Delivered                  1000
+    Remaining in the tank       100
+
+    Keeping fuel: ~5732.57 L more from the base than keeping none.
+    1 km farther: 19.2 L more from the base, and 51 trips in all.
+    10 km farther: ~433.43 L more from the base, and 53 trips in all.
+
+"Delivered" is the total gain of the places that end with more than they began with, and "Drawn from
+caches" is the total loss of those that end with less. Going farther moves only the goal. If there's
+no plan, but would be without the `keep` lines, the message says so.
+
 ## How sure it is
 **Checked on every run.** The solver isn't proved. Instead, every trip that it proposes is driven
 through a ledger before anything is printed, and the figures come from that ledger. A plan that
@@ -90,10 +115,12 @@ fails the check stops the program.
 - The tractor never carries more than the stated capacity, or dips into the stated reserve.
 - No trip takes more from a depot than was cached or left there by then, less what has been taken.
   That holds for each trip in a row such as `1-3`.
+- No trip takes a place below what's to be kept there, or what it began with if that's less.
+- When the tractor is home, each place holds at least what's to be kept there.
 - Each trip starts where the one before it ended, with what that left in the tank, and burns what
   the route's stretches say.
 - The rows, with their counts, add up to the fuel that's drawn, burned and left at each place. Fuel
-  drawn, from the base and the caches, equals fuel burned plus fuel remaining, exactly.
+  drawn, from the base and the caches, equals fuel burned, delivered and remaining, exactly.
 - Each of the traverse's caches is counted once, at its own km, and there are no others.
 - No fuel is left inside a forbidden zone.
 - The tractor starts at km 0, gets at least as far as the goal, and ends at km 0.
@@ -103,18 +130,21 @@ It's also proved that:
 - The ledger never refuses a trip that keeps the rules.
 - Once its numbers have been read, each `stretch` line is in the route with its rate, and the whole
   of each `forbid` line is forbidden. Each cache has the km and the litres of one `cache` line, no
-  two caches are at one km, and each line that gives any fuel has its cache.
+  two caches are at one km, and each line that gives any fuel has its cache. The same goes for
+  the `keep` lines and the fuel to keep.
 - Adding, subtracting, multiplying and dividing fractions are exact, and so is telling whether one
   is below another.
 
 It's only tested that the capacity, the reserve and the goal are those in the file, that no more is
-forbidden than it says, and that a second `cache` line at one km is refused. The proofs are about
-the exact figures, before they're rounded and printed. They don't say that the program never panics,
-or that it finishes.
+forbidden than it says, and that a second `cache` or `keep` line at one km is refused. The proofs
+are about the exact figures, before they're rounded and printed. They don't say that the program
+never panics, or that it finishes.
 
 **Only tested:**
 - That the solver's plans pass the check, and keep to `--max-loads`.
-- That no plan draws less, and that there's no plan when it says so. The solver is compared with:
+- That no more is delivered than is lacking, and that the tractor stops for it on the way out.
+- That no plan draws less, and that there's no plan when it says so. The solver is compared with
+  these, the first two both with and without fuel to keep:
   - a search of every way to drive, in over a thousand small worlds with a few sites for depots,
     with and without a tight limit on loads.
   - a model that works forward from the base, on 1,000 drawn traverses at five limits each. It may
@@ -122,13 +152,15 @@ or that it finishes.
     could miss a saving that's too small for that grid.
   - the known answer for open ground.
 - That the reason given for there being no plan is the true one, and names the farthest zone that's
-  in the way, against that model on 4,000 drawn traverses. NOTES.md says how very large caches can
-  blur it.
+  in the way, against that model on 4,000 drawn traverses, and 2,000 more with fuel to keep.
+  NOTES.md says how very large caches can blur it.
+- That a billion litres to keep is refused at once. That can still be slow if `--max-loads` is
+  raised to nearly the millions of loads that it would take.
 - That caches which aren't worth the way, and fuel that isn't needed, don't hold up a small plan.
 - That rounding never shows a place inside a zone, on 500 drawn traverses with places at the edges.
 - That a plan warns of rounding just when its places or trips have a `~`, on 500 more.
 - The rest of reading the file, the printing and rounding, the columns "Shuttles to it" and "Is
-  brought", and the cost of going farther. test/follow_the_plan.py follows hundreds of printed plans
-  with arithmetic of its own.
+  brought", and the costs of keeping fuel and of going farther. test/follow_the_plan.py follows
+  hundreds of printed plans with arithmetic of its own.
 
 NOTES.md has the open questions, and the smaller rules.
