@@ -131,7 +131,7 @@ pub proof fn no_place_is_short(plan: Plan, traverse: Traverse, kept: Cache) {
   if plan.points.find_where(point => is_same(point.km, kept.km)) is some(site) {
     (point, books, scale) = (plan.points[site], plan.books, plan.scale.value())
     prove point.is_true_to(traverse)
-    prove point.kept == kept.amount by { unfold traverse.kept.hold(point.km, point.kept) }
+    prove point.kept == kept.amount
     prove point.is_entered_as(books.sites[site], books.cached[site], scale)
     prove kept.amount.equals(books.sites[site].kept.value(), scale)
     prove books.stocks[site].value() >= books.sites[site].kept.value()
