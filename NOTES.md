@@ -19,6 +19,8 @@ None.
     or so, and as many as `--max-loads`.
 12. When the tractor is home, each place holds at least what I asked to keep there.
 13. No trip takes a place below what I asked to keep, or what it began with if that's less.
+14. Apart from the lines on going farther, `keep goal LITRES` prints just what the goal's km would.
+15. Every price for going farther includes keeping that fuel at the farther goal.
 
 ## Other rules
 - The fuel to save is what's drawn from the base. What lies in caches has been paid for, so a plan
@@ -41,6 +43,9 @@ None.
 - A `keep` line is refused at km 0, past the last stretch, inside a zone (even at the goal), or at
   the km of another, even if it keeps 0. These come after all other mistakes, lowest km first. A
   `keep` line that can't be read at all is reported in its turn, like any other such line.
+- Only `keep` takes the word `goal` for its km, in lower case. That line has the mistakes of one that
+  gives the goal's km, in the same order, and messages give the km as a number. `keep goal 0` is
+  checked and then ignored.
 - A place that lacks fuel ends with just what's to be kept. Spare fuel from farther caches fills it
   first, on the way home, and the rest is brought on the way out. Until the end it's a depot too, so
   what's been brought there may be taken on.
@@ -49,6 +54,13 @@ None.
 - A place whose `cache` line gives 0 litres is a store if fuel is kept there.
 - The cost of going farther compares two whole plans from the base. It isn't the cost of changing
   one's mind on the way. Past the last stretch it assumes that stretch's rate, and says so.
+- Going farther moves the fuel of `keep goal` to the farther goal, where a cache counts toward it.
+  Nothing is then kept at the old goal. A `keep` line with a number stays at its km, and if the
+  farther goal falls on one, the larger amount is kept there.
+- If going farther is cheaper, its line says `L less`. No difference is `0 L more`.
+- If the farther goal is inside a zone, the fuel of `keep goal` can't be left there (rule 5), so the
+  line has no price (rule 15). It says that fuel can't be kept there, and names the whole zone,
+  whatever else is in the way.
 - If there's no plan at any `--max-loads`, the message names the farthest zone that's in the way:
   no amount of fuel at its near edge would do, and some amount at its far edge would. Otherwise it
   names the limit. The zone is named up to the goal, or whole if a place beyond it lacks fuel.
