@@ -22,8 +22,9 @@ table Keyword | operands: Str  | count: Int {
   keep        | "KM LITRES"    | 2
 }
 
-// One line, which has as many numbers as its keyword takes.
-type Entry { line: Int, keyword: Keyword, numbers: List<Fraction> }
+// One line, which has as many numbers as its keyword takes. A `keep goal` line lacks its km until
+// `with_goal_km` puts that in.
+type Entry { line: Int, keyword: Keyword, numbers: List<Fraction>, names_goal: Bool }
 
 fn Entry.mistake(self, problem: Str) -> Mistake { Mistake { line: @line, problem } }
 
@@ -36,7 +37,8 @@ pub fn parse(text: Str) -> Traverse {
   }
 
   claim if succeeds and parse_entries(text) returns lines {
-    are_amounts_of(lines, :cache, result.caches) and are_amounts_of(lines, :keep, result.kept)
+    are_amounts_of(lines, :cache, result.caches)
+      and are_amounts_of(with_goal_km(lines, result.goal_km), :keep, result.kept)
   }
 
   entries = parse_entries(text)
@@ -46,7 +48,7 @@ pub fn parse(text: Str) -> Traverse {
   goal_km = parse_km(required(entries, :goal), route)
   forbidden = parse_zones(entries)
   caches = parse_caches(entries, route, forbidden)
-  kept = parse_kept(entries, route, forbidden)
+  kept = parse_kept(with_goal_km(entries, goal_km), route, forbidden)
   Traverse { capacity, reserve, goal_km, route, forbidden, caches, kept }
 }
 
@@ -79,15 +81,25 @@ fn parse_entry(line: Int, name: Str, operands: [Str]) -> Entry {
     fail Mistake { line, problem: "expected \"{name} {keyword.operands}\"" }
   }
 
+  names_goal = keyword == :keep and operands[0] == "goal"
   var numbers = List<Fraction>()
-  for operand in operands {
+  for operand in if names_goal { operands[1..] } else { operands } {
     number = fraction.parse(operand)
       else fail Mistake { line, problem: "\"{operand}\" isn't a number such as 12, 1.25 or 4/3" }
 
     numbers.push(number)
   }
 
-  Entry { line, keyword, numbers }
+  Entry { line, keyword, numbers, names_goal }
+}
+
+// Returns the entries as they'd be if the goal's km had been written for the word `goal`.
+fn with_goal_km(entries: [Entry], goal_km: Fraction) -> List<Entry> {
+  entries.map(entry => if entry.names_goal {
+    Entry { ..entry, numbers: [goal_km] + entry.numbers, names_goal: false }
+  } else {
+    entry
+  })
 }
 
 // Returns the entries that have this keyword, in the order of their first numbers, and then of

@@ -137,6 +137,39 @@ test "mistakes in the fuel to keep come last, and lowest km first" {
     == "7: fuel can't be kept where depots are forbidden, from km 10 to 20"
 }
 
+test "only keep takes the word goal, for its km and in lower case" {
+  not_a_number = "isn't a number such as 12, 1.25 or 4/3"
+  expect complaint("keep goal 5\n" + valid) == "accepted"
+  expect complaint(valid + "keep Goal 5") == "4: \"Goal\" {not_a_number}"
+
+  line = each("keep 5 goal", "keep goal goal", "cache goal 5", "forbid goal 55", "goal goal")
+  expect complaint(valid + line) == "4: \"goal\" {not_a_number}"
+}
+
+test "keep goal is checked like any keep line, even if it keeps 0" {
+  camp = "keep goal {each(0, 5)}\n"
+  repeat = "5: fuel to keep at km 50 was already given on line 4"
+  expect complaint(valid + camp + camp) == repeat
+  expect complaint(valid + "keep 100/2 1\n" + camp) == repeat
+  expect complaint(valid + camp + "forbid 40 55")
+    == "4: fuel can't be kept where depots are forbidden, from km 40 to 55"
+  expect complaint(valid + "keep goal") == `4: expected "keep KM LITRES"`
+  expect complaint(camp + valid.replace("goal 50", "")) == `0: a line "goal KM" is needed`
+  expect parse(valid + "keep goal 0") == parse(valid)
+}
+
+test "among other mistakes, keep goal has those of the goal's km" {
+  var rng = random.new(each(0..1000))
+  goal = [0, 30, 50, 50, 50, 61][rng.below(6)]
+  others: List<Text> = ["keep goal 0", "keep goal", "keep goal x", "keep 50 1", "keep 0 1"]
+    + ["keep 20 1", "keep 61 1", "forbid 10 25", "forbid 40 55", "cache 50 1", "goal 30"]
+  var lines: List<Text> = ["capacity 100", "goal {goal}", "stretch 0 60 2", "keep goal 5"]
+  for _ in 0..rng.below(4) { lines.push(others[rng.below(others.size)]) }
+  rng.shuffle(edit lines)
+  text = lines.join("\n")
+  expect complaint(text) == complaint(text.replace("keep goal", "keep {goal}"))
+}
+
 // A number between `whole` and the next, as it's written in full.
 fn in_full(edit rng: random.Rng, whole: Int) -> Text {
   if rng.below(4) == 0 { return "{7 * whole + 1 + rng.below(6)}/7" }

@@ -1,5 +1,7 @@
 // These tests run the real main on a simulated machine.
+import random
 import server/scenarios { CommandResult, run_command }
+import ./sketch { random_sketch }
 
 const one_stretch = "capacity 100\ngoal 60\nstretch 0 100 1\n"
 const two_stretches = "capacity 130\nreserve 10\ngoal 170\nstretch 0 50 0.6\nstretch 50 170 0.55\n"
@@ -532,5 +534,41 @@ test "going farther leaves kept fuel at its km, and never blames the keep lines"
       "\n1 km farther: 2 L more from the base, and 4 trips in all.\n"
         + "10 km farther: no plan has at most 1 loads on each leg. --max-loads allows more.\n"
     )
+  })
+}
+
+// All that a run gives, but for the lines on going farther.
+fn without_going_farther(run: CommandResult) -> CommandResult {
+  lines = run.stdout.lines().filter(line => not line.contains(" km farther"))
+  CommandResult { ..run, stdout: lines.join("\n") }
+}
+
+test "keep goal prints just what the goal's km would, apart from going farther" with scenarios {
+  var rng = random.new(each(0..200))
+  var drawn = random_sketch(edit rng)
+  drawn.keep_some(edit rng)
+  (text, litres) = (drawn.file(), rng.below(3 * drawn.load))
+  km = input.parse(text).goal_km
+  command = ["- --max-loads 20", "- --max-loads 3 --exact"][rng.below(2)]
+  with_tool(() => {
+    expect without_going_farther(run_command(command, input: text + "keep goal {litres}"))
+      == without_going_farther(run_command(command, input: text + "keep {km} {litres}"))
+  })
+}
+
+test "keeping 0 litres at the goal changes nothing that's printed" with scenarios {
+  with_tool(() => {
+    text = "capacity 100\nreserve 0\ngoal 40\nstretch 0 200 1\n" + each("", "forbid 45 55\n")
+    expect run_command("-", input: text + "keep goal 0\n") == run_command("-", input: text)
+  })
+}
+
+test "refuses a second keep at the goal, and the word goal for a cache" with scenarios {
+  with_tool(() => {
+    text = "capacity 100\ngoal 40\nstretch 0 200 1\nkeep goal 10\n"
+    expect run_command("-", input: text + "keep 40.0 7\n")
+      == refusal(2, "line 5: fuel to keep at km 40 was already given on line 4")
+    expect run_command("-", input: text + "cache goal 7\n")
+      == refusal(2, `line 5: "goal" isn't a number such as 12, 1.25 or 4/3`)
   })
 }
