@@ -1,5 +1,5 @@
 // Amounts of fuel along the route: what already lies there, or what's to be kept there.
-import ./fraction { Fraction, is_less, is_same }
+import ./fraction { Fraction, is_less, is_same, larger }
 
 pub data Cache { km: Fraction, amount: Fraction }
 
@@ -25,6 +25,20 @@ pub fn Caches.add(edit self, cache: Cache) {
   claim @all == old @all + [cache]
 
   @all.push(cache)
+}
+
+pub fn Caches.remove_at(edit self, km: Fraction) {
+  @all.retain(cache => cache.km.is_below(km) or cache.km.is_above(km))
+}
+
+// Raises the amount at that km to `least.amount`, if it's less.
+pub fn Caches.top_up(edit self, least: Cache) {
+  passed = @all.partition_point(cache => cache.km.is_below(least.km))
+  if edit @all.get(passed) is some(next) and not next.km.is_above(least.km) {
+    next.amount = larger(next.amount, least.amount)
+  } else {
+    @all.insert(passed, least)
+  }
 }
 
 pub fn Caches.amount_at(self, km: Fraction) -> Fraction {

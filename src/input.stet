@@ -49,7 +49,8 @@ pub fn parse(text: Str) -> Traverse {
   forbidden = parse_zones(entries)
   caches = parse_caches(entries, route, forbidden)
   kept = parse_kept(with_goal_km(entries, goal_km), route, forbidden)
-  Traverse { capacity, reserve, goal_km, route, forbidden, caches, kept }
+  camp_fuel = entries.first_where(entry => entry.names_goal)?.numbers[0] else Fraction(0)
+  Traverse { capacity, reserve, goal_km, route, forbidden, caches, kept, camp_fuel }
 }
 
 fn parse_entries(text: Str) -> List<Entry> {

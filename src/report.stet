@@ -7,7 +7,7 @@ import ./legs { Obstacle }
 import ./logbook { Run }
 import ./plan { Plan }
 import ./planner
-import ./traverse { Traverse }
+import ./traverse { CampInZone, Traverse }
 import ./zones { Zones }
 
 pub type Notation = rounded | exact
@@ -200,16 +200,22 @@ pub fn going_farther(
   max_loads: Int,
   notation: Notation,
 ) -> Text {
-  farther = Traverse { ..traverse, goal_km: traverse.goal_km.plus(extra_km) }
-  is_off_route = farther.goal_km.is_above(traverse.route.end_km)
+  goal_km = traverse.goal_km.plus(extra_km)
+  is_off_route = goal_km.is_above(traverse.route.end_km)
   assuming = if is_off_route { ", at the last stretch's burn rate" } else { "" }
   heading = "{notation.show(extra_km)} km farther{assuming}"
+  farther = traverse.with_goal_at(goal_km) catch CampInZone(camp) {
+    (from, to) = (notation.show(camp.zone.from), notation.show(camp.zone.to))
+    return "{heading}: fuel can't be kept where depots are forbidden, from km {from} to {to}."
+  }
+
   longer = planner.best_plan(farther, max_loads) catch obstacle {
     return "{heading}: {explain(obstacle, farther, max_loads, notation)}."
   }
 
-  extra = notation.show(longer.cost().minus(plan.cost()))
-  "{heading}: {extra} L more from the base, and {trips_text(longer)} in all."
+  extra = longer.cost().minus(plan.cost())
+  difference = "{notation.show(extra.abs())} L {if extra.is_negative() { "less" } else { "more" }}"
+  "{heading}: {difference} from the base, and {trips_text(longer)} in all."
 }
 
 // Says why there's no plan, and whether it's for the fuel that's kept.

@@ -1,8 +1,8 @@
 // What the quartermaster gives us. Amounts are in litres, and places in km from the base.
-import ./caches { Caches }
+import ./caches { Cache, Caches }
 import ./fraction { Fraction }
 import ./route { Route }
-import ./zones { Zones }
+import ./zones { Zone, Zones }
 
 pub data Traverse {
   capacity: Fraction,
@@ -11,7 +11,8 @@ pub data Traverse {
   route: Route,
   forbidden: Zones,
   caches: Caches,
-  kept: Caches,  // What has to lie at each of these places when the tractor is home.
+  kept: Caches,         // What has to lie at each of these places when the tractor is home.
+  camp_fuel: Fraction,  // The litres of `keep goal`. They're in `kept` too, and move with the goal.
 }
 
 // A full load: the most that the tractor can burn or hand over before it has to take on more.
@@ -19,4 +20,22 @@ pub fn Traverse.load(self) -> Fraction { @capacity.minus(@reserve) }
 
 pub fn Traverse.keeps_fuel(self) -> Bool { not @kept.all.is_empty() }
 
-pub fn Traverse.keeping_none(self) -> Traverse { Traverse { ..self, kept: Caches() } }
+pub fn Traverse.keeping_none(self) -> Traverse {
+  Traverse { ..self, kept: Caches(), camp_fuel: Fraction(0) }
+}
+
+// The camp's fuel would have to lie inside this zone.
+pub data CampInZone { zone: Zone }
+
+// Moves the goal, and the camp's fuel with it. That may join fuel that stays, so it moves only
+// once.
+pub fn Traverse.with_goal_at(self, goal_km: Fraction) -> Traverse {
+  var kept = copy @kept
+  if @camp_fuel.is_positive() {
+    if @forbidden.around(goal_km) is some(zone) { fail CampInZone { zone } }
+    kept.remove_at(@goal_km)
+    kept.top_up(Cache { km: goal_km, amount: @camp_fuel })
+  }
+
+  Traverse { ..self, goal_km, kept, camp_fuel: Fraction(0) }
+}
