@@ -23,6 +23,7 @@ class Traverse:
     zones: list  # (from, to)
     max_loads: int = 40
     kept: dict = field(default_factory=dict)  # litres by km
+    camp: Fraction | None = None  # the litres of `keep goal`
 
     def text(self):
         lines = [f"capacity {self.capacity}", f"reserve {self.reserve}", f"goal {self.goal}"]
@@ -30,7 +31,13 @@ class Traverse:
         lines += [f"cache {km} {litres}" for km, litres in self.caches]
         lines += [f"forbid {start} {end}" for start, end in self.zones]
         lines += [f"keep {km} {litres}" for km, litres in self.kept.items()]
+        lines += [] if self.camp is None else [f"keep goal {self.camp}"]
         return "\n".join(reversed(lines))
+
+    def spelled_out(self):
+        """Returns the traverse with the camp's fuel as a keep line at the goal's km."""
+        at_goal = {self.goal: max(self.camp, self.kept.get(self.goal, 0))} if self.camp else {}
+        return replace(self, kept=self.kept | at_goal, camp=None)
 
     def burn(self, a, b):
         low, high = sorted([a, b])
@@ -64,6 +71,18 @@ def keep_some(traverse, rng):
                             cached.get(km, 1)])
             for km in rng.sample(places, rng.randint(1, 4)) if not traverse.forbids(km)}
     return replace(traverse, kept=kept)
+
+
+def keep_at_goal(traverse, rng):
+    """Adds a camp, and often a cache or a store where it is or where it will move to."""
+    if traverse.forbids(traverse.goal):
+        return traverse
+    places = [km for km in [traverse.goal, traverse.goal + 7] if not traverse.forbids(km)]
+    cached = dict(traverse.caches) | {km: rng.randint(1, 300) for km in places if rng.random() < .3}
+    kept = traverse.kept | {km: rng.randint(1, 200) for km in places if rng.random() < .3}
+    kept.pop(traverse.goal, None)
+    camp = rng.choice([0, Fraction(rng.randint(1, 99), 7), *rng.sample(range(1, 200), 3)])
+    return replace(traverse, caches=list(cached.items()), kept=kept, camp=camp)
 
 
 def run_program(traverse):
@@ -168,11 +187,18 @@ def follow(traverse, sections):
     return drawn
 
 
-def check(traverse):
-    """Returns whether there was a plan."""
+def check(given):
+    """Returns what came of going farther, or None if there was no plan."""
+    traverse = given.spelled_out()
     sections = printed_plan(traverse)
+    if given.camp is not None:
+        runs = [run_program(given), run_program(traverse)]
+        assert len({(run.returncode, run.stderr, run.stdout.partition("7 km farther")[0])
+                    for run in runs}) == 1
+        if sections:
+            sections[-1][-1] = runs[0].stdout.splitlines()[-1]
     if sections is None:
-        return False
+        return None
     drawn = follow(traverse, sections)
     *keeping, going_farther = sections[-1]
     if traverse.kept:
@@ -181,30 +207,49 @@ def check(traverse):
         extra = re.fullmatch(pattern, keeping.pop())
         assert 0 <= Fraction(extra[1]) == drawn - follow(plain, printed_plan(plain))
     assert not keeping and "keep" not in going_farther
+    return check_farther(given, drawn, going_farther.removeprefix("7 km farther: "))
 
-    farther = replace(traverse, goal=traverse.goal + 7)
+
+def check_farther(given, drawn, said):
+    """Compares what was said of going farther with the plan for a file that's edited by hand."""
+    farther = replace(given, goal=given.goal + 7).spelled_out()
+    if given.camp and given.forbids(farther.goal):
+        assert said.startswith("fuel can't be kept where depots are forbidden")
+        assert run_program(farther).stderr.endswith(f": {said.removesuffix('.')}\n")
+        return "in a zone"
+
     longer = printed_plan(farther)
-    extra = re.match(r"7 km farther: (\S+) L more", going_farther)
-    assert (extra is None) == (longer is None)
-    if longer:
-        assert 0 <= Fraction(extra[1]) == follow(farther, longer) - drawn
-    else:
-        check_reason(farther, going_farther.removeprefix("7 km farther: "))
-    return True
+    price = re.fullmatch(r"(\S+) L (more|less) from the base, and (\S+ trips) in all\.", said)
+    assert (price is None) == (longer is None)
+    if not longer:
+        check_reason(farther, said)
+        return "no plan"
+
+    extra = follow(farther, longer) - drawn
+    assert extra >= 0 or given.camp
+    assert Fraction(price[1]) == abs(extra) and price[2] == ("less" if extra < 0 else "more")
+    assert longer[0][0].endswith(f" in {price[3]}.")
+    return price[2]
 
 
 def check_many(draw, least_planned):
-    planned = 0
+    """Returns all that came of going farther."""
+    planned, outcomes = 0, set()
     for seed in range(400):
         traverse = draw(random.Random(seed))
         try:
-            planned += check(traverse)
-            check(replace(traverse, max_loads=1 + seed % 3))
+            outcome = check(traverse)
+            planned += outcome is not None
+            outcomes |= {outcome, check(replace(traverse, max_loads=1 + seed % 3))}
         except AssertionError:
             print(traverse.text())
             raise
     assert planned >= least_planned, f"only {planned} traverses had a plan"
+    return outcomes
 
 
 check_many(random_traverse, least_planned=300)
 check_many(lambda rng: keep_some(random_traverse(rng), rng), least_planned=250)
+with_camps = check_many(lambda rng: keep_at_goal(keep_some(random_traverse(rng), rng), rng),
+                        least_planned=250)
+assert with_camps >= {"more", "less", "in a zone", "no plan"}

@@ -44,3 +44,8 @@ code=0
 timeout 10 "$PROGRAM" billion --max-loads 20000 2> err || code=$?
 [ "$code" = 1 ]
 grep -q 'allows more. There is a plan without the keep lines$' err
+
+# So is moving a billion litres from the goal, where they already lie.
+printf 'cache 95 1000000000\nkeep goal 1000000000\n' | sed 's/^goal 100/goal 95/' every_cache - > camp
+timeout 10 "$PROGRAM" camp --max-loads 20000 > out
+grep -q '^1 km farther: no plan has at most 20000 loads' out
