@@ -17,6 +17,13 @@ pub spec fn Caches.hold(self, km: Fraction, amount: Fraction) -> Bool {
   }) and (amount.top() == 0 or any cache in @all { is_same(cache.km, km) })
 }
 
+// Whether at least that much lies at that km.
+pub spec fn Caches.cover(self, least: Cache) -> Bool {
+  any cache in @all {
+    is_same(cache.km, least.km) and not is_less(cache.amount, least.amount)
+  }
+}
+
 pub fn Caches.new() -> Caches { Caches { all: [] } }
 
 // Adds a cache that's farther than the others.
@@ -28,11 +35,19 @@ pub fn Caches.add(edit self, cache: Cache) {
 }
 
 pub fn Caches.remove_at(edit self, km: Fraction) {
+  claim every cache in old @all { is_same(cache.km, km) or @all.has(cache) }
+  claim every cache in @all { (old @all).has(cache) and not is_same(cache.km, km) }
+
   @all.retain(cache => cache.km.is_below(km) or cache.km.is_above(km))
 }
 
 // Raises the amount at that km to `least.amount`, if it's less.
 pub fn Caches.top_up(edit self, least: Cache) {
+  claim @cover(least) and every cache in old @all { @cover(cache) }
+  claim every cache in @all {
+    (old @all).has(cache) or (is_same(cache.km, least.km) and cache.amount == least.amount)
+  }
+
   passed = @all.partition_point(cache => cache.km.is_below(least.km))
   if edit @all.get(passed) is some(next) and not next.km.is_above(least.km) {
     next.amount = larger(next.amount, least.amount)

@@ -41,6 +41,17 @@ pub fn parse(text: Str) -> Traverse {
       and are_amounts_of(with_goal_km(lines, result.goal_km), :keep, result.kept)
   }
 
+  // The camp's fuel is what a `keep goal` line gives, and there's none without such a line.
+  claim if succeeds and parse_entries(text) returns lines {
+    if lines.any(entry => entry.names_goal) {
+      any entry in lines {
+        entry.names_goal and entry.numbers.first() == result.camp_fuel
+      }
+    } else {
+      result.camp_fuel.top() == 0
+    }
+  }
+
   entries = parse_entries(text)
   capacity = parse_capacity(entries)
   reserve = parse_reserve(entries, capacity)
@@ -96,6 +107,12 @@ fn parse_entry(line: Int, name: Str, operands: [Str]) -> Entry {
 
 // Returns the entries as they'd be if the goal's km had been written for the word `goal`.
 fn with_goal_km(entries: [Entry], goal_km: Fraction) -> List<Entry> {
+  claim result.size == entries.size and every index, entry in entries {
+    result[index].keyword == entry.keyword
+      and result[index].numbers
+        == (if entry.names_goal { [goal_km] + entry.numbers } else { entry.numbers })
+  }
+
   entries.map(entry => if entry.names_goal {
     Entry { ..entry, numbers: [goal_km] + entry.numbers, names_goal: false }
   } else {

@@ -138,6 +138,30 @@ pub proof fn no_place_is_short(plan: Plan, traverse: Traverse, kept: Cache) {
   }
 }
 
+// Nor with fewer than any smaller amount.
+pub proof fn leaves_what_is_covered(plan: Plan, traverse: Traverse, least: Cache) {
+  require plan.is_for(traverse), traverse.kept.cover(least)
+  claim plan.leaves_at_least(least)
+
+  all = traverse.kept.all
+  if all.find_where(each => is_same(each.km, least.km) and not is_less(each.amount, least.amount))
+      is some(at) {
+    no_place_is_short(plan, traverse, all[at])
+    prove every site, stock in plan.books.stocks {
+      if stock.value() * all[at].amount.bottom() >= all[at].amount.top() * plan.scale.value() {
+        stock.value() * least.amount.bottom() >= least.amount.top() * plan.scale.value()
+      }
+    } by {
+      is_enough_for_less(stock.value(), plan.scale.value(), all[at].amount, least.amount)
+    }
+  }
+}
+
+proof fn is_enough_for_less(units: Int, scale: Int, more: Fraction, less: Fraction) {
+  require scale > 0, not is_less(more, less), units * more.bottom() >= more.top() * scale
+  claim units * less.bottom() >= less.top() * scale
+}
+
 proof fn runs_are_within_limits(runs: [Run], books: Ledger) {
   require terms_of(books).can_be_driven(runs)
   claim every run in runs { is_within_limits(run.record, books) }

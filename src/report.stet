@@ -1,11 +1,12 @@
 // Words a plan for the quartermaster.
 import big { Integer }
 import unicode { Align }
+import ./caches { Cache }
 import ./fraction { Fraction }
 import ./ledger { base }
 import ./legs { Obstacle }
 import ./logbook { Run }
-import ./plan { Plan }
+import ./plan { Plan, leaves_what_is_covered }
 import ./planner
 import ./traverse { CampInZone, Traverse }
 import ./zones { Zones }
@@ -200,6 +201,12 @@ pub fn going_farther(
   max_loads: Int,
   notation: Notation,
 ) -> Text {
+  // Rule 15 of NOTES.md.
+  claim before price(_, priced, _) {
+    camp = Cache { km: traverse.goal_km.plus(extra_km), amount: traverse.camp_fuel }
+    not camp.amount.is_positive() or priced.leaves_at_least(camp)
+  }
+
   goal_km = traverse.goal_km.plus(extra_km)
   is_off_route = goal_km.is_above(traverse.route.end_km)
   assuming = if is_off_route { ", at the last stretch's burn rate" } else { "" }
@@ -213,9 +220,18 @@ pub fn going_farther(
     return "{heading}: {explain(obstacle, farther, max_loads, notation)}."
   }
 
+  spec moved = Cache { km: goal_km, amount: traverse.camp_fuel }
+  prove if moved.amount.is_positive() { longer.leaves_at_least(moved) } by {
+    leaves_what_is_covered(longer, farther, moved)
+  }
+
+  "{heading}: {price(plan, longer, notation)}."
+}
+
+fn price(plan: Plan, longer: Plan, notation: Notation) -> Text {
   extra = longer.cost().minus(plan.cost())
   difference = "{notation.show(extra.abs())} L {if extra.is_negative() { "less" } else { "more" }}"
-  "{heading}: {difference} from the base, and {trips_text(longer)} in all."
+  "{difference} from the base, and {trips_text(longer)} in all"
 }
 
 // Says why there's no plan, and whether it's for the fuel that's kept.

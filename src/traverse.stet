@@ -1,6 +1,6 @@
 // What the quartermaster gives us. Amounts are in litres, and places in km from the base.
 import ./caches { Cache, Caches }
-import ./fraction { Fraction }
+import ./fraction { Fraction, is_less, is_same }
 import ./route { Route }
 import ./zones { Zone, Zones }
 
@@ -30,6 +30,23 @@ pub data CampInZone { zone: Zone }
 // Moves the goal, and the camp's fuel with it. That may join fuel that stays, so it moves only
 // once.
 pub fn Traverse.with_goal_at(self, goal_km: Fraction) -> Traverse {
+  claim fails == (@camp_fuel.is_positive() and @forbidden.forbid(goal_km))
+  claim if succeeds {
+    identical(result, Traverse { ..self, goal_km, kept: result.kept, camp_fuel: result.camp_fuel })
+  }
+
+  // All that has to be kept is kept, and every amount is one that was asked for there.
+  claim if succeeds and @camp_fuel.is_positive() {
+    result.kept.cover(Cache { km: goal_km, amount: @camp_fuel })
+      and (every place in @kept.all { is_same(place.km, @goal_km) or result.kept.cover(place) })
+      and every place in result.kept.all {
+        (is_same(place.km, goal_km) and place.amount == @camp_fuel)
+          or (@kept.all.has(place) and not is_same(place.km, @goal_km))
+      }
+  }
+
+  claim if succeeds and not @camp_fuel.is_positive() { result.kept == @kept }
+
   var kept = copy @kept
   if @camp_fuel.is_positive() {
     if @forbidden.around(goal_km) is some(zone) { fail CampInZone { zone } }
