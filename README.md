@@ -70,6 +70,7 @@ many trips, and its figures are for each of them.
 | `cache KM LITRES` | Fuel that's already there. Only one line may give each km. |
 | `forbid FROM TO` | No depot may be laid between these points. |
 | `keep KM LITRES` | At least this much must lie there when the tractor is home. Only one line may give each km. |
+| `keep goal LITRES` | The same at the goal's km, but the fuel moves with the goal on the lines about going farther. |
 
 Lines may come in any order, and `#` begins a comment. Write numbers as `12`, `1.25` or `4/3`. The
 file `-` is standard input.
@@ -103,8 +104,25 @@ called a store. With `keep 260 200` and `keep 720 1000`, the plan for the ridge 
     10 km farther: ~433.43 L more from the base, and 53 trips in all.
 
 "Delivered" is the total gain of the places that end with more than they began with, and "Drawn from
-caches" is the total loss of those that end with less. Going farther moves only the goal. If there's
-no plan, but would be without the `keep` lines, the message says so.
+caches" is the total loss of those that end with less. If there's no plan, but would be without the
+`keep` lines, the message says so.
+
+### A camp that moves with the goal
+`keep goal LITRES` gives the same plan and the same mistakes as a `keep` line at the goal's km. It
+differs only on the lines about going farther, where that fuel is kept at the farther goal instead.
+On the ridge, 10 km farther takes about 163 L more with `keep 720 2000`, which leaves the fuel at
+km 720. With `keep goal 2000`, the plan ends:
+
+    1 km farther: ~32.67 L more from the base, and 113 trips in all.
+    10 km farther: ~326.67 L more from the base, and 113 trips in all.
+
+- Nothing is then kept at the old goal, so a cache there may be used. A cache at the farther goal
+  counts toward the fuel to keep.
+- A `keep` line that gives a number stays at its km. If the farther goal falls on one, the larger of
+  the two amounts is kept there.
+- Going farther can be cheaper, and the line then says `20 L less from the base`.
+- If the farther goal is inside a zone, the fuel can't be kept there. The line says so, and gives no
+  price.
 
 ## How sure it is
 **Checked on every run.** The solver isn't proved. Instead, every trip that it proposes is driven
@@ -131,7 +149,12 @@ It's also proved that:
 - Once its numbers have been read, each `stretch` line is in the route with its rate, and the whole
   of each `forbid` line is forbidden. Each cache has the km and the litres of one `cache` line, no
   two caches are at one km, and each line that gives any fuel has its cache. The same goes for
-  the `keep` lines and the fuel to keep.
+  the `keep` lines and the fuel to keep, where `keep goal` counts as giving the goal's km.
+- Every price for going farther is worked out from a plan that leaves at least the litres of
+  `keep goal` at the farther goal.
+- When that fuel moves, the farther goal and each other place have to keep the largest amount that's
+  asked for there, and nothing else is kept. The move is refused just if it's into a zone. Without
+  such fuel, what's kept doesn't change.
 - Adding, subtracting, multiplying and dividing fractions are exact, and so is telling whether one
   is below another.
 
@@ -154,6 +177,8 @@ never panics, or that it finishes.
 - That the reason given for there being no plan is the true one, and names the farthest zone that's
   in the way, against that model on 4,000 drawn traverses, and 2,000 more with fuel to keep.
   NOTES.md says how very large caches can blur it.
+- That `keep goal` prints just what the goal's km would, apart from going farther, and has the same
+  mistakes, on over 1,000 drawn files.
 - That a billion litres to keep is refused at once. That can still be slow if `--max-loads` is
   raised to nearly the millions of loads that it would take.
 - That caches which aren't worth the way, and fuel that isn't needed, don't hold up a small plan.
@@ -161,6 +186,7 @@ never panics, or that it finishes.
 - That a plan warns of rounding just when its places or trips have a `~`, on 500 more.
 - The rest of reading the file, the printing and rounding, the columns "Shuttles to it" and "Is
   brought", and the costs of keeping fuel and of going farther. test/follow_the_plan.py follows
-  hundreds of printed plans with arithmetic of its own.
+  hundreds of printed plans with arithmetic of its own, and compares each price for going farther
+  with the plan for a file whose goal and camp it has moved itself.
 
 NOTES.md has the open questions, and the smaller rules.

@@ -16,6 +16,7 @@ import ./report { Notation }
 //   cache KM LITRES       fuel that's already there (any number)
 //   forbid FROM TO        no depots may be laid between those points (any number)
 //   keep KM LITRES        at least this much must lie there when it's home (any number)
+//   keep goal LITRES      the same at the goal, and it moves with the goal for --farther (optional)
 data Options {
   file: cli.FileOrDash,     // the traverse, or - for standard input
   farther: List<Fraction>,  // say what this much farther would cost (1 and 10 by default)

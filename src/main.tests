@@ -503,9 +503,10 @@ test "refuses fuel that's kept in a zone, or by two lines" with scenarios {
   })
 }
 
-test "the help gives the keep line" with scenarios {
+test "the help gives the keep lines" with scenarios {
   with_tool(() => {
     expect run_command("--help").stdout.contains("keep KM LITRES")
+    expect run_command("--help").stdout.contains("keep goal LITRES")
   })
 }
 
