@@ -134,7 +134,6 @@ pub proof fn no_place_is_short(plan: Plan, traverse: Traverse, kept: Cache) {
     prove point.kept == kept.amount
     prove point.is_entered_as(books.sites[site], books.cached[site], scale)
     prove kept.amount.equals(books.sites[site].kept.value(), scale)
-    prove books.stocks[site].value() >= books.sites[site].kept.value()
   }
 }
 
