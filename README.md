@@ -146,22 +146,26 @@ fails the check stops the program.
 It's also proved that:
 - Only a plan that has passed the check for this traverse is put into the tables.
 - The ledger never refuses a trip that keeps the rules.
-- Once its numbers have been read, each `stretch` line is in the route with its rate, and the whole
-  of each `forbid` line is forbidden. Each cache has the km and the litres of one `cache` line, no
-  two caches are at one km, and each line that gives any fuel has its cache. The same goes for
-  the `keep` lines and the fuel to keep, where `keep goal` counts as giving the goal's km.
+- Once the file's lines have been read as numbers, and accepted:
+  - Each `stretch` line is in the route, with its rate.
+  - The whole of each `forbid` line is forbidden.
+  - The caches and the fuel to keep are just what the `cache` and `keep` lines give, with at most
+    one of each at any km. `keep goal` counts as giving the goal's km.
 - Every price for going farther is worked out from a plan that leaves at least the litres of
   `keep goal` at the farther goal.
-- When that fuel moves, the farther goal and each other place have to keep the largest amount that's
-  asked for there, and nothing else is kept. The move is refused just if it's into a zone. Without
-  such fuel, what's kept doesn't change.
+- Moving the goal moves the fuel of `keep goal`, and no other. If it lands on another `keep` line,
+  the larger amount is to be kept there. The move is refused just when that fuel would land in a
+  zone. That the price includes the other `keep` lines is only tested.
 - Adding, subtracting, multiplying and dividing fractions are exact, and so is telling whether one
   is below another.
 
-It's only tested that the capacity, the reserve and the goal are those in the file, that no more is
-forbidden than it says, and that a second `cache` or `keep` line at one km is refused. The proofs
-are about the exact figures, before they're rounded and printed. They don't say that the program
-never panics, or that it finishes.
+The rest of reading the file is only tested: that each line is found and its numbers are read
+rightly, that the capacity, the reserve and the goal are those in the file, that no more is
+forbidden than it says, and that a file is refused just when it has a mistake, such as a second
+`cache` or `keep` line at one km.
+
+The proofs are about the exact figures, before they're rounded and printed. They don't say that the
+program never panics, or that it finishes.
 
 **Only tested:**
 - That the solver's plans pass the check, and keep to `--max-loads`.
@@ -184,9 +188,9 @@ never panics, or that it finishes.
 - That caches which aren't worth the way, and fuel that isn't needed, don't hold up a small plan.
 - That rounding never shows a place inside a zone, on 500 drawn traverses with places at the edges.
 - That a plan warns of rounding just when its places or trips have a `~`, on 500 more.
-- The rest of reading the file, the printing and rounding, the columns "Shuttles to it" and "Is
-  brought", and the costs of keeping fuel and of going farther. test/follow_the_plan.py follows
-  hundreds of printed plans with arithmetic of its own, and compares each price for going farther
-  with the plan for a file whose goal and camp it has moved itself.
+- The printing and rounding, the columns "Shuttles to it" and "Is brought", and the costs of keeping
+  fuel and of going farther. test/follow_the_plan.py follows hundreds of printed plans with
+  arithmetic of its own, and compares each price for going farther with the plan for a file whose
+  goal and camp it has moved itself.
 
 NOTES.md has the open questions, and the smaller rules.
