@@ -71,16 +71,12 @@ fn Problem.best_outward_legs(self) -> List<Leg>? {
   var best: List<Leg>? = none, tried = 0
   while turns.get(tried) is some(turn) {
     // Neither this turn nor a farther one can cost less than it takes just to get here.
-    least = @cost_to_get_to(turn, @to_beat(best, turn)) else break
+    way_there = @legs_to_get_to(turn, @to_beat(best, turn)) else break
+    least = cost_of(way_there)
     if not beats(least, best) { break }
 
-    // Where fuel is lacking, each of hundreds of caches may save a little more than the one before.
-    count = if tried > 0 and @lacks_fuel() {
-      1 + @count_in_reach(turns[tried + 1..], least)
-    } else {
-      1
-    }
-
+    // Each of hundreds of caches may save a little more than the one before, or nothing at all.
+    count = if tried == 0 { 1 } else { @count_to_weigh(best, turns[tried..], way_there) }
     if @improve_on(best, turns[tried..tried + count]) is some(legs) { best = legs }
     if not beats(least, best) { break }
     tried += count
@@ -90,18 +86,33 @@ fn Problem.best_outward_legs(self) -> List<Leg>? {
 }
 
 // What's lacking on the way doesn't count, since it may be brought from farther out.
-fn Problem.cost_to_get_to(self, turn: Fraction, outward: Ground) -> Fraction? {
+fn Problem.legs_to_get_to(self, turn: Fraction, outward: Ground) -> List<Leg>? {
   var sources = @stops_as_far_as(turn)
   sources.retain(stop => not stop.lacks_fuel())
-  legs = one_way_legs(outward, sources, turn) catch Obstacle(_) { return none }
-  cost_of(legs)
+  some(one_way_legs(outward, sources, turn)) catch Obstacle(_) { none }
 }
 
-// Counts the turns that this much fuel from the base gets to, with few enough loads from the caches
-// to be quick to work out.
-fn Problem.count_in_reach(self, turns: [Fraction], fuel: Fraction) -> Int {
-  outward = @ground.limited_to(fuel.plus(@ground.load.times(Fraction(100))))
-  turns.partition_point(turn => @cost_to_get_to(turn, outward) == fuel)
+// Counts the turns to weigh together. They cost no more to get to than the first, which `way_there`
+// leads to, and don't take many more loads, so they're about as quick to work out.
+fn Problem.count_to_weigh(self, best: List<Leg>?, turns: [Fraction], way_there: [Leg]) -> Int {
+  least = cost_of(way_there)
+  loads = way_there.map(leg => leg.loads).max() else panic("no turn is at the base")
+  outward = Ground { ..@ground, max_loads: min(2 * loads + 100, @ground.max_loads) }
+  in_reach = turns.partition_point(turn => {
+    @legs_to_get_to(turn, outward) is some(legs) and cost_of(legs) == least
+  })
+
+  // No turn can beat one that costs just that, so there's no need to look much beyond it.
+  var count = 1
+  while count < in_reach {
+    if @improve_on(best, [turns[count - 1]]) is some(legs) and cost_of(legs) == least {
+      return count
+    }
+
+    count *= 4
+  }
+
+  in_reach
 }
 
 // Some places to turn, in order. None of them costs less than these legs, which are the true ones
