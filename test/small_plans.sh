@@ -49,3 +49,14 @@ grep -q 'allows more. There is a plan without the keep lines$' err
 printf 'cache 95 1000000000\nkeep goal 1000000000\n' | sed 's/^goal 100/goal 95/' every_cache - > camp
 timeout 10 "$PROGRAM" camp --max-loads 20000 > out
 grep -q '^1 km farther: no plan has at most 20000 loads' out
+
+# A goal that would take billions of loads is refused at once, and so is going that much farther.
+code=0
+printf '%s\ngoal 3000\n' "$snowmobile" | timeout 10 "$PROGRAM" - --max-loads 1000000 2> err || code=$?
+[ "$code" = 1 ]
+grep -qx 'depots: no plan has at most 1000000 loads on each leg. --max-loads allows more' err
+
+printf '%s\ngoal 200\n' "$snowmobile" > near
+timeout 10 "$PROGRAM" near --farther 2000 --max-loads 1000000 > out
+grep -q '^To km 200 and home takes 205 L from the base, in 9 trips' out
+grep -q '^2000 km farther: no plan has at most 1000000 loads' out
