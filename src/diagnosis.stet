@@ -1,4 +1,4 @@
-// Finds out why there's no plan. Every point here is a depth.
+// Finds out quickly that there's no plan, and why. Every point here is a depth.
 //
 // What stopped the solver isn't always the cause. It may reach the limit on loads before it comes
 // to a zone that nothing would get across, or stop at a zone only because the limit kept it from
@@ -6,34 +6,34 @@
 // *wide* zone can stop the tractor, which is one where a shuttle would burn its whole load.
 import ./fraction { Fraction, larger, smaller }
 import ./haul { haul_home }
-import ./legs { Ground, Obstacle, crossings, is_too_long_to_shuttle }
+import ./legs { Estimate, Ground, Obstacle, is_too_long_to_shuttle }
 import ./solver { Outlook, Problem, Stock, usable_fuel }
 import ./zones { Zone }
 
 // Working out a few loads is usually enough to find a zone, and is much quicker.
 const usual_effort = 100
 
-// Whether it's plain that there's no plan. Given far too much to deliver, the solver would haul all
-// that it may from each cache before it gave up.
-pub fn is_hopeless(problem: Problem) -> Bool {
-  lacks_too_much(problem) or find_with_effort(problem, usual_effort, :best) is :too_wide(_)
+// Whether there's a plan, or none if it's so close that the solver may as well decide. That would
+// work out every load up to the limit before it gave up.
+pub fn quick_verdict(problem: Problem, first_effort: Int = usual_effort) -> Bool? {
+  var effort = first_effort
+  loop {
+    if not gets_home(problem, Estimate { effort, guess: :best }) { return false }
+    if gets_home(problem, Estimate { effort, guess: :worst }) { return true }
+    effort *= 4
+    if effort > problem.ground.max_loads / 4 { return none }
+  }
 }
 
-// This errs toward there being a plan: spare fuel comes home for nothing, and the number of loads
-// that go out doesn't grow between one stock and the next.
-fn lacks_too_much(problem: Problem) -> Bool {
-  most = problem.ground.most_moved()
-  var needed = Fraction(0)  // It's negative if there's fuel to spare.
-  for index, stock in reverse problem.stocks {
-    needed = larger(needed.minus(stock.amount), most.negated())
-    if not needed.is_positive() { continue }
+fn gets_home(problem: Problem, estimate: Estimate) -> Bool {
+  ground = Ground { ..problem.ground, estimate }
 
-    length = stock.at.minus(problem.stocks.get(index - 1)?.at else Fraction(0))
-    needed = needed.plus(length.times(crossings(problem.ground.limited_to(needed).max_loads)))
-    if needed.is_above(most) { return true }
-  }
-
-  false
+  // The nearest turn will usually do, and then the caches beyond it take no time.
+  all_turns = problem.turns()
+  [all_turns[..1], all_turns[..]].any(turns => {
+    on_the_way = problem.stops_as_far_as(turns[turns.size - 1])
+    find_dead_end(turns, on_the_way, (outlook, stop) => within_limit(ground, outlook, stop)) is none
+  })
 }
 
 pub fn find_obstacle(problem: Problem, effort: Int = usual_effort) -> Obstacle {
@@ -42,68 +42,73 @@ pub fn find_obstacle(problem: Problem, effort: Int = usual_effort) -> Obstacle {
   }
 
   // The caches may hold any number of loads, so a quick answer has to do.
-  obstacle = find_with_effort(problem, effort, :best)
+  obstacle = find_zone(problem, effort)
   if obstacle is :too_wide(_) or problem.ground.max_loads <= effort { return obstacle }
   find_surely(problem, effort)
 }
 
 // The true answer lies between the two guesses, so we work out more loads until they agree, or
-// until there's nothing left to guess, or the limit is reached.
-fn find_surely(problem: Problem, effort: Int) -> Obstacle {
-  all_loads = problem.ground.limited_to(fuel_beyond_a_zone(problem)).max_loads
-  var loads = effort
-  while loads <= all_loads / 4 {
-    obstacle = find_with_effort(problem, loads, :best)
-    if obstacle == find_with_effort(problem, loads, :worst) { return obstacle }
-    loads *= 4
+// until there's nothing left to guess.
+fn find_surely(problem: Problem, first_effort: Int) -> Obstacle {
+  max_loads = problem.ground.max_loads
+  var effort = first_effort
+  loop {
+    obstacle = find_zone(problem, max_loads, Estimate { effort, guess: :best })
+    if obstacle == find_zone(problem, max_loads, Estimate { effort, guess: :worst }) {
+      return obstacle
+    }
+
+    effort *= 4
   }
-
-  find_with_effort(problem, all_loads, :best)
 }
 
-// Beyond a wide zone, there's no fuel to move but one load and the caches.
-fn fuel_beyond_a_zone(problem: Problem) -> Fraction {
-  problem.ground.load.plus(usable_fuel(problem.stocks))
-}
-
-// What to assume of loads that are too many to work out.
-type Guess =
-  | best   // A zone that's blamed is in the way, though a farther one may be too.
-  | worst  // No zone beyond the one that's blamed is in the way, though that one may not be either.
-
-// Legs are worked out up to `effort` loads.
-fn find_with_effort(problem: Problem, effort: Int, guess: Guess) -> Obstacle {
-  fuel = fuel_beyond_a_zone(problem)
-  ground = Ground { ..problem.ground, max_loads: effort }.limited_to(fuel)
+// Legs are worked out up to `max_loads`. If the caches hold more than that, a zone that's blamed is
+// still in the way, though a farther one may be too.
+fn find_zone(problem: Problem, max_loads: Int, estimate: Estimate? = none) -> Obstacle {
+  // Beyond a wide zone, there's no fuel to move but one load and the caches.
+  fuel = problem.ground.load.plus(usable_fuel(problem.stocks))
+  ground = Ground { ..problem.ground, max_loads, estimate }.limited_to(fuel)
   wide = ground.zones.all.filter(zone => is_wide(ground, zone))
   nearest = wide.first() else return :too_many_loads
 
+  beyond = stops(problem.stocks, wide).filter(stop => not stop.at.is_below(nearest.from))
+  dead_end = find_dead_end(problem.turns(), beyond, (outlook, stop) => {
+    way = Zone { from: stop.at, to: outlook.at }
+    if is_wide(ground, way) and wide.any(zone => zone.from == stop.at) {
+      return in_one_load(ground, outlook, stop)
+    }
+
+    by_shuttling(ground, outlook, stop)
+  })
+
+  blamed = dead_end else return :too_many_loads
+  :too_wide(Zone { ..blamed, to: smaller(blamed.to, problem.reach()) })
+}
+
+// Works back from every turn at once, a `step` to each stop. Returns the part of the route that
+// rules out the last of them, or none if one gets to the first stop.
+fn find_dead_end(
+  take turns: List<Fraction>,
+  on_the_way: [Stock],
+  step: fn(Outlook, Stock) -> Outlook?,
+) -> Zone? {
   // There's an outlook for each place to turn that hasn't been ruled out.
-  var turns = problem.turns(), outlooks = List<Outlook>()
-  for stop in reverse stops(problem.stocks, wide) {
-    if stop.at.is_below(nearest.from) { break }
+  var outlooks = List<Outlook>()
+  for stop in reverse on_the_way {
     for turn in turns.split_off(turns.partition_point(turn => turn.is_below(stop.at))) {
       outlooks.push(Outlook { at: turn })
     }
 
-    begins_zone = wide.any(zone => zone.from == stop.at)
     var next = List<Outlook>()
     for outlook in outlooks {
-      if not (begins_zone and is_wide(ground, Zone { from: stop.at, to: outlook.at })) {
-        keep_if_useful(edit next, by_shuttling(ground, outlook, stop, guess, fuel))
-      } else if in_one_load(ground, outlook, stop) is some(across) {
-        keep_if_useful(edit next, across)
-      }
+      if step(outlook, stop) is some(nearer) { keep_if_useful(edit next, nearer) }
     }
 
-    if next.is_empty() and turns.is_empty() {
-      return :too_wide(Zone { from: stop.at, to: smaller(outlooks[0].at, problem.reach()) })
-    }
-
+    if next.is_empty() and turns.is_empty() { return Zone { from: stop.at, to: outlooks[0].at } }
     outlooks = next
   }
 
-  :too_many_loads
+  none
 }
 
 fn is_wide(ground: Ground, zone: Zone) -> Bool {
@@ -121,21 +126,20 @@ fn stops(stocks: [Stock], zones: [Zone]) -> List<Stock> {
   all
 }
 
-// At best, spare fuel that's too much to haul arrives whole, and legs that have too many loads need
-// no more than they're known to. At worst, that fuel is lost, and those legs need `all_fuel`.
-fn by_shuttling(
-  ground: Ground,
-  outlook: Outlook,
-  stop: Stock,
-  guess: Guess,
-  all_fuel: Fraction,
-) -> Outlook {
+// Returns none if that takes too many loads, or a zone is in the way.
+fn within_limit(ground: Ground, outlook: Outlook, stop: Stock) -> Outlook? {
+  balance = haul_home(ground, outlook.spare, outlook.at, stop.at).balance
+  legs = ground.work_back(stop.at, outlook.demand(stop, balance)) catch Obstacle(_) { return none }
+  stop.outlook(legs.last()?.needs() else outlook.needed, balance)
+}
+
+// Spare fuel that's too much to haul arrives whole, and legs that have too many loads need no more
+// than they're known to.
+fn by_shuttling(ground: Ground, outlook: Outlook, stop: Stock) -> Outlook {
   most = ground.most_moved()
   hauled = haul_home(ground, outlook.spare, outlook.at, stop.at)
-  unhauled = if guess is :best { outlook.spare.excess_over(most) } else { Fraction(0) }
-  balance = hauled.balance.plus(unhauled)
+  balance = hauled.balance.plus(outlook.spare.excess_over(most))
   legs = ground.work_back(stop.at, outlook.demand(stop, balance)) catch Obstacle(_) {
-    if guess is :worst { return stop.outlook(all_fuel, balance) }
     return stop.outlook(larger(outlook.needed, most), balance)
   }
 

@@ -15,14 +15,21 @@ pub fn haul_home(ground: Ground, spare: Fraction, from: Fraction, to: Fraction) 
   var at = from, amount = smaller(spare, ground.most_moved()), is_choked = false
   while at.is_above(to) and amount.is_above(ground.load) {
     loads = amount.over(ground.load).round(:ceiling).to_int() else panic("it's at most max_loads")
-    next = next_depot(ground, amount, loads, at, to)
+    stride = ground.stride(at, to, loads)
+    next = stride?.end else next_depot(ground, amount, loads, at, to)
 
     // Across a zone, the part load may not be worth coming back for, or no load may be.
     length = at.minus(next)
     all_of_it = arrives(ground, amount, loads, length)
     some_of_it =
       larger(arrives(ground, amount, loads - 1, length), arrives(ground, amount, 1, length))
-    amount = larger(all_of_it, some_of_it)
+    left = larger(all_of_it, some_of_it)
+    amount = if stride is some(rough) and rough.is_hopeful {
+      amount.minus(length.times(crossings(ground.limited_to(left).max_loads)))
+    } else {
+      left
+    }
+
     is_choked = is_choked or is_too_long_to_shuttle(ground.load, length)
     at = next
   }

@@ -6,7 +6,7 @@
 //
 // Every point here is a depth (see route.stet), and no amount includes the reserve.
 import big
-import ./fraction { Fraction, smaller }
+import ./fraction { Fraction, larger, smaller }
 import ./zones { Zone, Zones }
 
 pub data Leg {
@@ -33,7 +33,34 @@ pub fn is_too_long_to_shuttle(load: Fraction, length: Fraction) -> Bool {
 }
 
 // What limits a leg.
-pub data Ground { load: Fraction, max_loads: Int, zones: Zones }
+pub data Ground { load: Fraction, max_loads: Int, zones: Zones, estimate: Estimate? = none }
+
+// Each further load adds a leg and lengthens the fractions, so thousands take minutes to work out.
+// An estimate is exact up to `effort` loads. Beyond that it goes in strides, over each of which the
+// loads change by about one in `effort`. Its legs aren't for driving.
+pub data Estimate { effort: Int, guess: Guess }
+
+pub type Guess =
+  | best   // No more is needed than truly is, and no less comes home.
+  | worst  // No less is needed, and no more comes home.
+
+// A hopeful stride burns as if it had the fewest loads that any part of it has. Any other is a true
+// leg, which does without the depots that might have stood along it.
+pub data Stride { end: Fraction, is_hopeful: Bool }
+
+// Returns the next stride from `at` down toward `stop`, or none if the leg has to be exact.
+pub fn Ground.stride(self, at: Fraction, stop: Fraction, loads: Int) -> Stride? {
+  estimate = try @estimate
+  if loads <= estimate.effort { return none }
+
+  var end = larger(stop, at.minus(@load.over(Fraction(2 * estimate.effort + 2))))
+  if @zones.last_before(at) is some(zone) {
+    if not zone.to.is_below(at) { return Stride { end: zone.from, is_hopeful: false } }
+    end = larger(end, zone.to)
+  }
+
+  Stride { end, is_hopeful: estimate.guess is :best }
+}
 
 // The most fuel that may set out on one leg.
 pub fn Ground.most_moved(self) -> Fraction { @load.times(Fraction(@max_loads)) }
@@ -74,7 +101,9 @@ pub fn Ground.work_back(self, start: Fraction, take demand: Demand) -> List<Leg>
 fn Ground.last_leg(self, start: Fraction, demand: Demand) -> Leg {
   // The loads have to hold more than the amount, since some of them is burned on the way.
   loads = @count_loads(demand.amount.over(@load).round(:floor).add_int(1))
-  @longest_leg(start, demand, loads)
+  stride = @stride(demand.at, start, loads) else return @longest_leg(start, demand, loads)
+  if stride.is_hopeful { return demand.leg_from(stride.end, loads) }
+  demand.leg_from(stride.end, @loads_across(Zone { from: stride.end, to: demand.at }, demand))
 }
 
 fn Ground.longest_leg(self, start: Fraction, demand: Demand, loads: Int) -> Leg {

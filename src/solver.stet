@@ -22,8 +22,6 @@ pub fn Stock.lack(self) -> Fraction { larger(@amount.negated(), Fraction(0)) }
 // The stocks are in order. None is at the base, in a zone, or at the same point as another.
 pub data Problem { ground: Ground, goal: Fraction, stocks: List<Stock> = [] }
 
-fn Problem.lacks_fuel(self) -> Bool { @stocks.any(stock => stock.lacks_fuel()) }
-
 // How far the tractor has to go: to the goal, and to each place that lacks fuel.
 pub fn Problem.reach(self) -> Fraction {
   larger(@goal, @stocks.last_where(stock => stock.lacks_fuel())?.at else @goal)
@@ -38,16 +36,15 @@ pub fn Solution.cost(self) -> Fraction { cost_of(@outward) }
 fn cost_of(outward: [Leg]) -> Fraction { outward[0].needs() }
 
 pub fn solve(problem: Problem) -> Solution {
-  if problem.lacks_fuel() and diagnosis.is_hopeless(problem) {
-    fail diagnosis.find_obstacle(problem)
-  }
-
+  if diagnosis.quick_verdict(problem) == false { fail diagnosis.find_obstacle(problem) }
   outward = problem.best_outward_legs() else fail diagnosis.find_obstacle(problem)
   Solution { outward, homeward: homeward_legs(problem.ground, problem.left_behind(outward)) }
 }
 
 // This is quicker than `solve`, since it doesn't look for a reason.
-pub fn Problem.has_solution(self) -> Bool { @best_outward_legs() is not none }
+pub fn Problem.has_solution(self) -> Bool {
+  diagnosis.quick_verdict(self) else (@best_outward_legs() is not none)
+}
 
 // The places where it may be best to turn for home, in order. Going on from one of them can only
 // pay if the caches on the way hold more than it burns to get there and back.
@@ -148,7 +145,7 @@ fn beats(cost: Fraction, best: List<Leg>?) -> Bool {
 }
 
 // Returns the base, and then the stocks.
-fn Problem.stops_as_far_as(self, turn: Fraction) -> List<Stock> {
+pub fn Problem.stops_as_far_as(self, turn: Fraction) -> List<Stock> {
   [Stock { at: Fraction(0), amount: Fraction(0) }]
     + @stocks.filter(stock => not stock.at.is_above(turn))
 }

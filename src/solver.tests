@@ -1,6 +1,9 @@
 import random
 import ./helpers { number }
+import ./input
+import ./planner
 import ./search { World, random_world, world_that_keeps_fuel }
+import ./sketch { random_sketch }
 import ./zones { Zone, Zones }
 
 fn open_ground(load: Int, goal: Fraction) -> Problem {
@@ -201,4 +204,35 @@ test "weighing turns together finds the nearest of the cheapest, as trying each 
   }
 
   expect (some(solve(problem).outward) catch _ { none }) == best
+}
+
+fn drawn_problem(seed: Size, max_loads: Int) -> Problem {
+  var rng = random.new(seed)
+  var drawn = random_sketch(edit rng)
+  if seed % 2 == 1 { drawn.keep_some(edit rng) }
+  planner.in_depths(input.parse(drawn.file()), max_loads)
+}
+
+test "a quick verdict is never wrong, at the lowest limit that has a plan or just below it" {
+  set_time_limit(120s)
+  seed = each(0..2000)
+  too_low = List
+    .filled_by(60, index => index + 1)
+    .partition_point(limit => drawn_problem(seed, limit).best_outward_legs() is none)
+  for effort in [1, 2, 5] {
+    if too_low > 0 {
+      expect diagnosis.quick_verdict(drawn_problem(seed, too_low), effort) != true
+    }
+
+    if too_low < 60 {
+      expect diagnosis.quick_verdict(drawn_problem(seed, too_low + 1), effort) != false
+    }
+  }
+}
+
+// 1/2 + 1/4 + … + 1/2,000,000 is 7.1963633…
+test "there's a quick verdict on a million loads, even if the limit is within 2% of that" {
+  var problem = open_ground(1, number("7.1963633"))
+  problem.ground.max_loads = each(1000, 980_000, 1_020_000, 4_000_000_000)
+  expect diagnosis.quick_verdict(problem) == (problem.ground.max_loads >= 1_000_000)
 }

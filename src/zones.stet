@@ -74,6 +74,11 @@ pub fn Zones.around(self, point: Fraction) -> Zone? {
   if zone.from.is_below(point) { zone } else { none }
 }
 
+// Returns the farthest zone that begins before this point.
+pub fn Zones.last_before(self, point: Fraction) -> Zone? {
+  @all.get(@all.partition_point(zone => zone.from.is_below(point)) - 1)
+}
+
 // Returns the zones with every point negated.
 pub fn Zones.mirrored(self) -> Zones {
   Zones(@all.reversed().map(zone => Zone { from: zone.to.negated(), to: zone.from.negated() }))
