@@ -747,3 +747,41 @@ test "a saving is rounded like any other figure" with scenarios {
     expect run_command("- --exact", input: text).stdout.contains("\n1 km farther: 1/3 L less from")
   })
 }
+
+test "a goal that's far out of reach is refused in the usual words" with scenarios {
+  with_tool(() => {
+    text = "capacity 100\nreserve 10\nstretch 0 9000 0.35\n"
+    expect run_command("- --max-loads 30000", input: text + "goal 3000")
+      == refusal(1, "no plan has at most 30000 loads on each leg. --max-loads allows more")
+    run = run_command("- --farther 2000 --max-loads 30000", input: text + "goal 200")
+    expect run.exit_code == 0 and run.stdout == """
+      To km 200 and home takes 205 L from the base, in 9 trips.
+      Figures with ~ are rounded, and can leave the tractor a little short. --exact gives the true ones.
+
+      Place        km  Shuttles to it  Holds at first  Is brought  Holds at last
+      depot 1   ~7.14               2               0         170              0
+      depot 2  ~71.43               1               0          45              0
+      goal        200               0               0           0              0
+
+      First put the reserve of 10 L in the tank.
+      Trip  Drive                        Take  Set out with  Burn  Leave  End with
+      1-2   base to depot 1 and back       90           100     5     85        10
+      3     base to depot 1                15            25   2.5      0      22.5
+      4     depot 1 to depot 2 and back  77.5           100    45     45        10
+      5     depot 1 to depot 2             90           100  22.5      0      77.5
+      6     depot 2 to goal              22.5           100    45      0        55
+      7     goal to depot 2                 0            55    45      0        10
+      8     depot 2 to depot 1           22.5          32.5  22.5      0        10
+      9     depot 1 to base               2.5          12.5   2.5      0        10
+
+      Fuel                     L
+      Drawn from the base    205
+      Drawn from caches        0
+      Burned                 195
+      Remaining in the tank   10
+
+      2000 km farther: no plan has at most 30000 loads on each leg. --max-loads allows more.
+
+      """
+  })
+}
