@@ -197,3 +197,31 @@ test "fuel that isn't needed changes nothing, and takes no time" {
 
   expect best_plan(endless, no_limit).cost() == plan.cost()
 }
+
+fn burned(plan: Plan) -> Fraction { plan.litres(plan.books.burned) }
+
+fn by_snowmobile(lines: Str) -> Plan {
+  best_plan(input.parse("capacity 100\nreserve 10\nstretch 0 3000 0.35\n{lines}"), 1000)
+}
+
+fn is_as_good(plan: Plan, other: Plan) -> Bool {
+  plan.cost() == other.cost()
+    and not burned(plan).is_above(burned(other))
+    and plan.trip_count() <= other.trip_count()
+}
+
+test "a store isn't filled from afar if the cache beside it has plenty" {
+  lines = "goal 600\ncache 50 100000\ncache 600 100000\nkeep 60 2000\n"
+  expect is_as_good(by_snowmobile(lines), by_snowmobile(lines + "keep 600 99000"))
+  plan = by_snowmobile(lines)
+  expect plan.cost() == number("27.5")
+  expect plan.trip_count() <= 273 and burned(plan).is_below(Fraction(2104))
+}
+
+test "one more cache doesn't make the plan worse" {
+  lines = "goal 522\nkeep 515 2338\ncache 80 834\ncache 530 49462\n"
+  plan = by_snowmobile(lines + "cache 220 35136")
+  expect is_as_good(plan, by_snowmobile(lines))
+  expect plan.cost() == Fraction(38)
+  expect plan.trip_count() <= 163 and burned(plan).is_below(Fraction(1185))
+}
