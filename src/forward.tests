@@ -57,7 +57,7 @@ fn arrive(world: World, before: Choices, site: Int) -> Choices {
 
 // Each full load gains as much as the last, so it's best to move one, or all of them, or the part
 // load too.
-fn most_delivered(world: World, fuel: Int, burn: Int) -> Int {
+pub fn most_delivered(world: World, fuel: Int, burn: Int) -> Int {
   var most = -1
   for wanted in [1, max(1, fuel / world.load), fuel / world.load + 1] {
     loads = min(wanted, world.max_loads else wanted)
@@ -67,7 +67,7 @@ fn most_delivered(world: World, fuel: Int, burn: Int) -> Int {
   most
 }
 
-fn least_to_deliver(world: World, amount: Int, burn: Int) -> Int? {
+pub fn least_to_deliver(world: World, amount: Int, burn: Int) -> Int? {
   var loads = 1, fuel = amount + burn
   while fuel > loads * world.load {
     if loads == world.max_loads or 2 * burn >= world.load { return none }

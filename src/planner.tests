@@ -1,10 +1,11 @@
 import random
 import ./caches { Cache, Caches }
+import ./every_use { least_drawn_and_burned }
 import ./fraction { Fraction, larger }
 import ./helpers { number }
 import ./input
 import ./legs { Obstacle }
-import ./sketch { Sketch, random_sketch, reserve }
+import ./sketch { Sketch, random_sketch, reserve, sketch_with_choices }
 
 test "the reserve is drawn once, and comes home" {
   plan = best_plan(input.parse("capacity 130\nreserve 10\ngoal 230\nstretch 0 230 0.5"), 100)
@@ -224,4 +225,22 @@ test "one more cache doesn't make the plan worse" {
   expect is_as_good(plan, by_snowmobile(lines))
   expect plan.cost() == Fraction(38)
   expect plan.trip_count() <= 163 and burned(plan).is_below(Fraction(1185))
+}
+
+// The plan needn't burn the very least, but it mustn't be wasteful.
+fn burns_little_more(plan: Plan, than: Fraction) -> Bool {
+  not burned(plan).is_above(than.times(number("1.1")))
+}
+
+test "no way that draws as little burns much less, whichever caches it uses and wherever it turns" {
+  set_time_limit(120s)
+  var rng = random.new(each(0..2000))
+  drawn = sketch_with_choices(edit rng)
+  ways = drawn.worlds(1, 40).filter_map(world => least_drawn_and_burned(world))
+  (drawn_litres, burn) = ways.min() else return
+
+  // The model's depots are a whole number of litres apart, so it may draw more.
+  (plan, least) = (best_plan(input.parse(drawn.file()), 40), Fraction(drawn_litres + reserve))
+  expect not plan.cost().is_above(least)
+  if plan.cost() == least { expect burns_little_more(plan, than: Fraction(burn)) }
 }

@@ -37,6 +37,17 @@ pub fn random_sketch(edit rng: random.Rng) -> Sketch {
   sketch
 }
 
+// A cache near the base usually has fuel to spare, so many plans draw the same.
+pub fn sketch_with_choices(edit rng: random.Rng) -> Sketch {
+  var sketch = random_sketch(edit rng)
+  for at in [1 + rng.below(sketch.load), 1 + rng.below(sketch.caches.size - 1)] {
+    if not sketch.forbids(at, 1) { sketch.caches[at] = rng.below(20 * sketch.load) }
+  }
+
+  if rng.below(4) > 0 { sketch.keep_some(edit rng) }
+  sketch
+}
+
 // Keeps fuel at a few points: some or all of a cache, or more than is there.
 pub fn Sketch.keep_some(edit self, edit rng: random.Rng) {
   for at, cached in copy @caches {
@@ -107,7 +118,7 @@ fn Sketch.world(self, steps: Int, max_loads: Int?) -> World {
 
 // A goal that's in a zone can't be a site on the way to others, since fuel could be left there. So
 // the tractor either turns at the goal, or goes on to a site beyond it.
-fn Sketch.worlds(self, steps: Int, max_loads: Int?) -> List<World> {
+pub fn Sketch.worlds(self, steps: Int, max_loads: Int?) -> List<World> {
   going_on = @world(steps, max_loads)
   if @farthest() > @goal { return [going_on] }
   depths = going_on.depths[..going_on.goal] + [@goal * steps]
