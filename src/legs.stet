@@ -19,7 +19,15 @@ pub data Leg {
 pub fn Leg.length(self) -> Fraction { @to.minus(@from).abs() }
 
 // What the leg uses up at its start.
-pub fn Leg.needs(self) -> Fraction { @delivers.plus(@length().times(crossings(@loads))) }
+pub fn Leg.needs(self) -> Fraction { @delivers.plus(@burn()) }
+
+fn Leg.burn(self) -> Fraction { @length().times(crossings(@loads)) }
+
+pub fn burn_of(legs: [Leg]) -> Fraction {
+  var sum = Fraction(0)
+  for leg in legs { sum = sum.plus(leg.burn()) }
+  sum
+}
 
 pub fn crossings(loads: Int) -> Fraction { Fraction(2 * loads - 1) }
 

@@ -10,7 +10,7 @@
 import ./diagnosis
 import ./fraction { Fraction, larger }
 import ./haul { haul_home }
-import ./legs { Demand, Ground, Leg, Obstacle }
+import ./legs { Demand, Ground, Leg, Obstacle, burn_of }
 
 // The fuel that may be used at a point. If it's negative, that much has to be delivered there.
 pub data Stock { at: Fraction, amount: Fraction }
@@ -33,12 +33,18 @@ pub data Solution { outward: List<Leg>, homeward: List<Leg> }
 // The fuel that's drawn from the base, apart from the reserve.
 pub fn Solution.cost(self) -> Fraction { cost_of(@outward) }
 
+pub fn Solution.burn(self) -> Fraction { burn_of(@outward).plus(burn_of(@homeward)) }
+
 fn cost_of(outward: [Leg]) -> Fraction { outward[0].needs() }
 
 pub fn solve(problem: Problem) -> Solution {
   if diagnosis.quick_verdict(problem) == false { fail diagnosis.find_obstacle(problem) }
-  outward = problem.best_outward_legs() else fail diagnosis.find_obstacle(problem)
-  Solution { outward, homeward: homeward_legs(problem.ground, problem.left_behind(outward)) }
+  problem.solution(problem.best_outward_legs() else fail diagnosis.find_obstacle(problem))
+}
+
+// Adds the way home to these legs.
+pub fn Problem.solution(self, outward: [Leg]) -> Solution {
+  Solution { outward, homeward: homeward_legs(@ground, left_behind(@stocks, outward), Fraction(0)) }
 }
 
 // This is quicker than `solve`, since it doesn't look for a reason.
@@ -83,7 +89,7 @@ fn Problem.best_outward_legs(self) -> List<Leg>? {
 }
 
 // What's lacking on the way doesn't count, since it may be brought from farther out.
-fn Problem.legs_to_get_to(self, turn: Fraction, outward: Ground) -> List<Leg>? {
+pub fn Problem.legs_to_get_to(self, turn: Fraction, outward: Ground) -> List<Leg>? {
   var sources = @stops_as_far_as(turn)
   sources.retain(stop => not stop.lacks_fuel())
   some(one_way_legs(outward, sources, turn)) catch Obstacle(_) { none }
@@ -237,26 +243,29 @@ fn Problem.legs_hauling(
   last_first.reversed()
 }
 
-// Returns the fuel that the outward legs leave at each point that has any, in order. It's negative
-// where some is still lacking.
-fn Problem.left_behind(self, outward: [Leg]) -> List<Stock> {
-  cached = Map.of(@stocks, stock => (stock.at, stock.amount))
-  var stocks = List<Stock>()
-  for index, leg in outward {
-    taken_on = outward.get(index + 1)?.needs() else Fraction(0)
+// Returns the fuel that these legs leave at each of their ends that has any, in their order. It's
+// negative where some is still lacking.
+pub fn left_behind(stocks: [Stock], legs: [Leg]) -> List<Stock> {
+  cached = Map.of(stocks, stock => (stock.at, stock.amount))
+  var left = List<Stock>()
+  for index, leg in legs {
+    taken_on = legs.get(index + 1)?.needs() else Fraction(0)
     amount = leg.delivers.plus(cached.get(leg.to) else Fraction(0)).minus(taken_on)
-    if not amount.is_zero() { stocks.push(Stock { at: leg.to, amount }) }
+    if not amount.is_zero() { left.push(Stock { at: leg.to, amount }) }
   }
 
-  stocks
+  left
 }
 
-// The way home is a one-way journey on those stocks, so it's worked back from the base in the same
+// The way home is a one-way journey on those stocks, so it's worked back from its end in the same
 // way, on the route's mirror image. That moves no more of the spare fuel than it has to.
-fn homeward_legs(ground: Ground, stocks: [Stock]) -> List<Leg> {
+pub fn homeward_legs(ground: Ground, stocks: [Stock], end: Fraction) -> List<Leg> {
   mirror = Ground { ..ground, zones: ground.zones.mirrored() }
   stops = stocks.reversed().map(stock => Stock { ..stock, at: stock.at.negated() })
-  legs = one_way_legs(mirror, stops, Fraction(0))
+  legs = one_way_legs(mirror, stops, end.negated()) catch Obstacle(_) {
+    panic("the outward legs leave enough for the way home")
+  }
+
   legs.map(leg => Leg { ..leg, from: leg.from.negated(), to: leg.to.negated() })
 }
 
