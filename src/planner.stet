@@ -2,6 +2,7 @@
 import ./legs { Ground }
 import ./plan { Plan }
 import ./solver { Problem, Stock }
+import ./thrift
 import ./traverse { Traverse }
 import ./trips
 import ./zones { Zone, Zones }
@@ -10,7 +11,8 @@ import ./zones { Zone, Zones }
 pub fn best_plan(traverse: Traverse, max_loads: Int) -> Plan {
   claim if succeeds { result.is_for(traverse) }
 
-  solution = solver.solve(in_depths(traverse, max_loads))
+  problem = in_depths(traverse, max_loads)
+  solution = thrift.burn_less(problem, solver.solve(problem))
   proposed = trips.schedule(solution.outward + solution.homeward, traverse.load())
   plan.drive(traverse, proposed) catch broken { panic("the solver's plan was refused: {broken}") }
 }

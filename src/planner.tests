@@ -244,3 +244,9 @@ test "no way that draws as little burns much less, whichever caches it uses and 
   expect not plan.cost().is_above(least)
   if plan.cost() == least { expect burns_little_more(plan, than: Fraction(burn)) }
 }
+
+test "a small cache at the goal doesn't make a large plan worse" {
+  lines = "goal 607\ncache 70 49924\ncache 110 3252\ncache 385 1228\ncache 452 407\n"
+    + "keep 232 6736\nkeep 478 77\n"
+  expect is_as_good(by_snowmobile(lines + "cache 580 2086"), by_snowmobile(lines))
+}
