@@ -15,7 +15,7 @@ const usual_effort = 100
 
 // Whether there's a plan, or none if it's so close that the solver may as well decide. That would
 // work out every load up to the limit before it gave up.
-pub fn quick_verdict(problem: Problem, first_effort: Int = usual_effort) -> Bool? {
+pub fn quick_verdict(problem: Problem, first_effort: Int = 1) -> Bool? {
   var effort = first_effort
   loop {
     if not gets_home(problem, Estimate { effort, guess: :best }) { return false }
