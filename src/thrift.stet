@@ -38,7 +38,8 @@ fn Stage.is_better(self, other: Stage) -> Bool {
 // The stops begin with the base. A cache is *settled* once it has the stage that would be best if
 // it had plenty to spare.
 data Search {
-  ground: Ground,
+  outward: Ground,
+  homeward: Ground,
   stops: List<Stock>,
   cost: Fraction,  // This and the burn are the solver's.
   burn: Fraction,
@@ -57,13 +58,14 @@ fn find_thriftiest(problem: Problem, first: Solution) -> Solution? {
   stops = problem.stops_as_far_as(turns[turns.size - 1])
 
   // A plan moves no more fuel than it burns and delivers.
-  var moved = first.burn()
+  burn = first.burn()
+  var moved = copy burn
   for stop in stops { moved = moved.plus(stop.lack()) }
-  ground = problem.ground.limited_to(moved)
-  var search = Search { ground, stops, cost: first.cost(), burn: first.burn() }
+  homeward = problem.ground.limited_to(moved)
+  var search = Search { outward: problem.ground, homeward, stops, cost: first.cost(), burn }
 
   // A turn is out of reach if it burns more than the solver's plan just to get there.
-  outward = ground.limited_to(search.burn)
+  outward = problem.ground.limited_to(burn)
   in_reach = turns[1..].partition_point(turn => problem.legs_to_get_to(turn, outward) is not none)
   if in_reach == 0 and left_over is none { return none }
   farthest = search.settle(left_over else first_turn, first_turn, turns[in_reach])
@@ -146,7 +148,7 @@ fn Search.settled_with(self, at: Fraction, spare: Fraction) -> read Stage? {
   if spare.is_below(stage.sends_home) { none } else { stage }
 }
 
-fn Search.loads_in(self, fuel: Fraction) -> Int { max(1, @ground.limited_to(fuel).max_loads) }
+fn Search.loads_in(self, fuel: Fraction) -> Int { max(1, @homeward.limited_to(fuel).max_loads) }
 
 // Whether it's no use offering more than the loads that this stage was offered.
 fn Search.is_plenty(self, stage: Stage, loads: Int) -> Bool {
@@ -162,12 +164,12 @@ fn Search.is_plenty(self, stage: Stage, loads: Int) -> Bool {
 // on all that's spare there, until one has enough for its settled stage. Returns none if there's no
 // such way, or it plainly burns more than the solver's.
 fn Search.stage_to(self, end: Stock, loads: Int) -> Stage? {
-  offered = Stock { ..end, amount: smaller(end.amount, @ground.load.times(Fraction(loads))) }
+  offered = Stock { ..end, amount: smaller(end.amount, @homeward.load.times(Fraction(loads))) }
   var outlook = offered.outlook(Fraction(0), Fraction(0))
   var stocks: List<Stock> = [offered], last_first = List<Leg>()
   for stop in reverse @stops[..@count_before(end.at)] {
-    balance = haul_home(@ground, outlook.spare, outlook.at, stop.at).balance
-    outward = @ground.limited_to(outlook.needed.plus(@burn))
+    balance = haul_home(@homeward, outlook.spare, outlook.at, stop.at).balance
+    outward = @outward.limited_to(outlook.needed.plus(@burn))
     legs = outward.work_back(stop.at, outlook.demand(stop, balance)) catch Obstacle(_) {
       return none
     }
@@ -192,7 +194,7 @@ fn Search.there_and_back(self, outward: [Leg], stocks: [Stock]) -> Stage {
     burn = rest.burn
   }
 
-  legs = Solution { outward, homeward: homeward_legs(@ground, left, start.at) }
+  legs = Solution { outward, homeward: homeward_legs(@homeward, left, start.at) }
   sends_home = legs.homeward[0].needs().excess_over(last.delivers)
   Stage { start: start.at, end: last.to, legs, sends_home, cost, burn: burn.plus(legs.burn()) }
 }

@@ -44,3 +44,9 @@ awk 'BEGIN {
 }' > keeping
 timeout 60 "$PROGRAM" keeping --farther 1 > out
 grep -q '^Delivered  *1000$' out
+
+# A million litres are moved one km. Looking for less burn mustn't haul them from a far station.
+printf 'capacity 100\nreserve 10\ngoal 11\nstretch 0 600 0.35\nkeep 11 1000000\n' > next_door
+printf 'cache 10 2000000\ncache 600 9000000\n' >> next_door
+timeout 8 "$PROGRAM" next_door --max-loads 20000 > out
+grep -q '^To km 11 and home takes 13.5 L from the base, in 970,574 trips' out
