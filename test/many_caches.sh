@@ -15,3 +15,7 @@ grep -q '^To km 1000 and home takes ~30273.27 L from the base' out
 
 row_of_caches 500 1200 80000 | timeout 60 "$PROGRAM" - > out
 grep -q '^To km 500 and home takes ~646.61 L from the base' out
+
+# With plenty of fuel near the base, every one of those caches is a way to burn less.
+{ row_of_caches 1000 1300 1700000; echo cache 10 1000000; } | timeout 60 "$PROGRAM" - > out
+grep -q '^To km 1000 and home takes 13.5 L from the base, in 62,818 trips' out
