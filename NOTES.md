@@ -21,19 +21,22 @@ None.
 13. No trip takes a place below what I asked to keep, or what it began with if that's less.
 14. Apart from the lines on going farther, `keep goal LITRES` prints just what the goal's km would.
 15. Every price for going farther includes keeping that fuel at the farther goal.
+16. Burning less never changes what's drawn from the base, and no plan burns more than the one that
+    turns soonest and uses farther caches' fuel first.
+17. A quick refusal never turns away a traverse that has a plan within `--max-loads`.
 
 ## Other rules
 - The fuel to save is what's drawn from the base. What lies in caches has been paid for, so a plan
   will burn much of it to save a little at the base.
-- The tractor goes past the goal if a cache out there saves fuel, and the plan says so. To rule that
-  out, leave the cache out of the file, or keep all of it.
+- The tractor goes past the goal if a cache out there saves fuel at the base, or burns less for the
+  same draw, and the plan says so.
 - A cache inside a zone is refused, with its line and the zone.
 - The burn rate depends on neither the direction nor the load.
 - The reserve is part of the capacity. It's drawn from the base once, counts in the total, and
   comes home in the tank.
 - The base has no end of fuel, and a depot can hold any amount. Fuel may be added to a cache.
-- Spare fuel from a cache is shuttled homeward if that saves fuel at the base. None is delivered to
-  the base, and what isn't needed stays in its cache.
+- Spare fuel from a cache is shuttled homeward if that saves fuel at the base, or burns no more than
+  bringing it out. None is delivered to the base, and what isn't needed stays in its cache.
 - A depot may stand on the very edge of a zone. Zones that touch or overlap are one zone, so none
   stands where two meet. The goal may be in a zone.
 - A line, and so a comment, ends at LF, CR LF, CR, or Unicode's NEL, LS or PS. They may be mixed.
@@ -46,9 +49,9 @@ None.
 - Only `keep` takes the word `goal` for its km, in lower case. That line has the mistakes of one that
   gives the goal's km, in the same order, and messages give the km as a number. `keep goal 0` is
   checked and then ignored.
-- A place that lacks fuel ends with just what's to be kept. Spare fuel from farther caches fills it
-  first, on the way home, and the rest is brought on the way out. Until the end it's a depot too, so
-  what's been brought there may be taken on.
+- A place that lacks fuel ends with just what's to be kept. It gets what farther caches send home, by
+  README.md's rule, and the rest is brought on the way out. Until the end it's a depot too, so what's
+  been brought there may be taken on.
 - The tractor stops on its way out at each place that lacks fuel. It doesn't stop for a cache that's
   all kept, or for the goal if it's going farther.
 - A place whose `cache` line gives 0 litres is a store if fuel is kept there.

@@ -79,9 +79,35 @@ file `-` is standard input.
 |-|-|
 | `--farther KM` | Prices a goal that's this much farther. It can be repeated. The default is 1 and 10. |
 | `--exact` | Prints fractions. Without it, a figure that begins with `~` is rounded to two places. Rounded figures can leave the tractor a little short, and a plan says so at the top if its places or trips have any. |
-| `--max-loads N` | Allows up to N loads across one leg between depots. The default is 1,000, which is half a million trips. Each further half load of distance takes about 2.7 times the fuel, so without a limit a slip of the keyboard could run forever. A plan that needs 10,000 loads takes minutes to work out. |
+| `--max-loads N` | Allows up to N loads across one leg between depots. The default is 1,000. It's no limit on trips (see below). Each further half load of distance takes about 2.7 times the fuel, so without a limit a slip of the keyboard could run forever. A plan that needs 10,000 loads takes minutes to work out. A goal that's far out of reach is refused at once, even at a limit of a million, but a refusal near the true number of loads may be as slow as the plan. |
 
 It exits with 0 if it printed a plan, 1 if there's no plan, and 2 if the file or an option is wrong.
+
+## Which plan it chooses
+The least from the base comes first, however many trips that takes. With no caches, 1,000 loads is
+half a million trips. Caches can multiply that, even for a tiny saving at the base: one route with 60
+large caches takes 15,707,597 trips at the default limit. To rule out using a cache, keep all of it,
+as in `cache 600 40000` with `keep 600 40000`.
+
+Among plans that draw that least, it prefers one that burns less:
+1. Working out from the base, it settles the most that each cache sends homeward. That's the number
+   of loads that burns least between the base and that cache. Whatever else is needed there is
+   brought from nearer caches, on the way out.
+2. It turns where the whole plan then burns least, which may be past the goal.
+3. Between plans that burn the same, it takes the nearer turn, and farther caches' fuel first. The
+   plan that turns soonest and uses farther caches' fuel first is only replaced by one that burns less.
+
+The lines on going farther count the trips of plans that are chosen in the same way.
+
+This can miss the very least burn, so one more cache can still make a plan burn a little more:
+- It tries whole loads from a cache, or all that's there or is needed. A part load may be better.
+- A cache's number of loads is settled as if it had plenty. If it has less, it sends all that's of
+  use, though less still may be better.
+- Beyond 8 loads, or 8 places to turn, it tries 16, 32 and so on, and closes in on the best of those.
+- With more than 16 caches and a large plan, it settles only some of the smaller ones.
+
+In drawn traverses, about one in a hundred burned more than the best that a model found, and the
+worst seen in any trial burned 12% more. It compares litres, so less burn can mean more trips.
 
 ## Keeping fuel
 A `keep` line supplies a camp, stocks a cache for next season, or protects emergency fuel. It may be
@@ -127,7 +153,8 @@ km 720. With `keep goal 2000`, the plan ends:
 ## How sure it is
 **Checked on every run.** The solver isn't proved. Instead, every trip that it proposes is driven
 through a ledger before anything is printed, and the figures come from that ledger. A plan that
-fails the check stops the program.
+fails the check stops the program. A plan that's found to burn less replaces the solver's first only
+if it's checked to draw the same and burn less, by the solver's own sums.
 
 **Proved,** of any plan that passes the check (`Plan.is_for` in src/plan.stet):
 - The tractor never carries more than the stated capacity, or dips into the stated reserve.
@@ -178,13 +205,19 @@ program never panics, or that it finishes.
     lay a depot at any point outside the zones, on a grid of about 1/60 of a load or finer, so it
     could miss a saving that's too small for that grid.
   - the known answer for open ground.
+- That a plan burns at most a tenth more than the best of a model, wherever the two draw the same,
+  among 2,000 drawn traverses. The model tries every turn and every whole litre from each cache.
+- That the ledger agrees with the solver's sums of what's drawn and burned, on 3,000 drawn traverses.
+- That a quick refusal never turns away a traverse that has a plan, on 2,000 drawn traverses at the
+  lowest limit that allows one, and against the known answer for a million loads.
 - That the reason given for there being no plan is the true one, and names the farthest zone that's
   in the way, against that model on 4,000 drawn traverses, and 2,000 more with fuel to keep.
   NOTES.md says how very large caches can blur it.
 - That `keep goal` prints just what the goal's km would, apart from going farther, and has the same
   mistakes, on over 1,000 drawn files.
-- That a billion litres to keep is refused at once. That can still be slow if `--max-loads` is
-  raised to nearly the millions of loads that it would take.
+- That a billion litres to keep, or a goal that's far out of reach, is refused at once, and
+  with the right reason.
+- That hundreds of small caches around a station take seconds, and not minutes.
 - That caches which aren't worth the way, and fuel that isn't needed, don't hold up a small plan.
 - That rounding never shows a place inside a zone, on 500 drawn traverses with places at the edges.
 - That a plan warns of rounding just when its places or trips have a `~`, on 500 more.
