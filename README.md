@@ -84,10 +84,10 @@ file `-` is standard input.
 It exits with 0 if it printed a plan, 1 if there's no plan, and 2 if the file or an option is wrong.
 
 ## Which plan it chooses
-The least from the base comes first, however many trips that takes. With no caches, 1,000 loads is
-half a million trips. Caches can multiply that, even for a tiny saving at the base: one route with 60
-large caches takes 15,707,597 trips at the default limit. To rule out using a cache, keep all of it,
-as in `cache 600 40000` with `keep 600 40000`.
+The least from the base comes first, however many trips that takes. On open ground, with no caches or
+fuel to keep, 1,000 loads is half a million trips. Caches can multiply that, even for a tiny saving
+at the base: one route with 60 large caches takes 15,707,597 trips at the default limit. To rule out
+using a cache, keep all of it, as in `cache 600 40000` with `keep 600 40000`.
 
 Among plans that draw that least, it prefers one that burns less:
 1. Working out from the base, it settles the most that each cache sends homeward. That's the number
@@ -95,7 +95,8 @@ Among plans that draw that least, it prefers one that burns less:
    brought from nearer caches, on the way out.
 2. It turns where the whole plan then burns least, which may be past the goal.
 3. Between plans that burn the same, it takes the nearer turn, and farther caches' fuel first. The
-   plan that turns soonest and uses farther caches' fuel first is only replaced by one that burns less.
+   plan that turns soonest and uses farther caches' fuel first is only replaced by one that burns
+   less.
 
 The lines on going farther count the trips of plans that are chosen in the same way.
 
