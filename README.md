@@ -148,8 +148,8 @@ km 720. With `keep goal 2000`, the plan ends:
 - A `keep` line that gives a number stays at its km. If the farther goal falls on one, the larger of
   the two amounts is kept there.
 - Going farther can be cheaper, and the line then says `20 L less from the base`.
-- If the farther goal is inside a zone, the fuel can't be kept there. The line says so, and gives no
-  price.
+- If the farther goal is inside a zone, the fuel can't be kept there. The line gives no price, and
+  names the whole zone, whatever else is in the way.
 
 ## How sure it is
 **Checked on every run.** The solver isn't proved. Instead, every trip that it proposes is driven
@@ -227,4 +227,4 @@ program never panics, or that it finishes.
   arithmetic of its own, and compares each price for going farther with the plan for a file whose
   goal and camp it has moved itself.
 
-NOTES.md has the open questions, and the smaller rules.
+NOTES.md has the rules that must always hold, and the smaller ones that this page leaves out.
