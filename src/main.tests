@@ -1002,3 +1002,163 @@ test "shuttles fuel all the way home if that saves any at the base" with scenari
       """
   })
 }
+
+test "there's a price as far as the limit on loads reaches, and none beyond it" with scenarios {
+  with_tool(() => {
+    text = "capacity 120\nreserve 0\ngoal 115\nstretch 0 200 1\n"
+    run = run_command("- --max-loads 4 --farther 10 --farther 11", input: text)
+    expect run.exit_code == 0 and run.stdout == """
+      To km 115 and home takes 400 L from the base, in 14 trips.
+
+      Place     km  Shuttles to it  Holds at first  Is brought  Holds at last
+      depot 1    5               3               0         330              0
+      depot 2   25               2               0         160              0
+      depot 3   55               1               0          60              0
+      goal     115               0               0           0              0
+
+      Trip  Drive                        Take  Set out with  Burn  Leave  End with
+      1-3   base to depot 1 and back      120           120    10    110         0
+      4     base to depot 1                40            40     5      0        35
+      5     depot 1 to depot 2 and back    85           120    40     80         0
+      6     depot 1 to depot 2 and back   120           120    40     80         0
+      7     depot 1 to depot 2            120           120    20      0       100
+      8     depot 2 to depot 3 and back    20           120    60     60         0
+      9     depot 2 to depot 3            120           120    30      0        90
+      10    depot 3 to goal                30           120    60      0        60
+      11    goal to depot 3                 0            60    60      0         0
+      12    depot 3 to depot 2             30            30    30      0         0
+      13    depot 2 to depot 1             20            20    20      0         0
+      14    depot 1 to base                 5             5     5      0         0
+
+      Fuel                     L
+      Drawn from the base    400
+      Drawn from caches        0
+      Burned                 400
+      Remaining in the tank    0
+
+      10 km farther: 80 L more from the base, and 14 trips in all.
+      11 km farther: no plan has at most 4 loads on each leg. --max-loads allows more.
+
+      """
+  })
+}
+
+test "the camp moves and a store stays, with the prices in the order asked for" with scenarios {
+  with_tool(() => {
+    text = "capacity 100\nreserve 0\ngoal 10\nstretch 0 200 1\nforbid 15 20\nforbid 20 25\nkeep goal 20\nkeep 5 7\n"
+    run = run_command("- --farther 5 --farther 15 --farther 10", input: text)
+    expect run.exit_code == 0 and run.stdout == """
+      To km 10 and home takes 47 L from the base, in 4 trips.
+
+      Place    km  Shuttles to it  Holds at first  Is brought  Holds at last  To keep
+      store 1   5               0               0          12              7        7
+      goal     10               0               0          20             20       20
+
+      Trip  Drive            Take  Set out with  Burn  Leave  End with
+      1     base to store 1    47            47     5     12        30
+      2     store 1 to goal     0            30     5     20         5
+      3     goal to store 1     0             5     5      0         0
+      4     store 1 to base     5             5     5      0         0
+
+      Fuel                    L
+      Drawn from the base    47
+      Drawn from caches       0
+      Burned                 20
+      Delivered              27
+      Remaining in the tank   0
+
+      Keeping fuel: 27 L more from the base than keeping none.
+      5 km farther: 10 L more from the base, and 4 trips in all.
+      15 km farther: 30 L more from the base, and 4 trips in all.
+      10 km farther: fuel can't be kept where depots are forbidden, from km 15 to 25.
+
+      """
+  })
+}
+
+test "a goal in a zone has a price up to half a load from the zone's edge" with scenarios {
+  with_tool(() => {
+    text = "capacity 120\nreserve 0\ngoal 70\nstretch 0 200 1\nforbid 20 200\n"
+    run = run_command("- --farther 10 --farther 11", input: text)
+    expect run.exit_code == 0 and run.stdout == """
+      To km 70 and home takes 160 L from the base, in 5 trips.
+
+      Place    km  Shuttles to it  Holds at first  Is brought  Holds at last
+      depot 1  10               1               0         100              0
+      goal     70               0               0           0              0
+
+      Trip  Drive                     Take  Set out with  Burn  Leave  End with
+      1     base to depot 1 and back   120           120    20    100         0
+      2     base to depot 1             40            40    10      0        30
+      3     depot 1 to goal             90           120    60      0        60
+      4     goal to depot 1              0            60    60      0         0
+      5     depot 1 to base             10            10    10      0         0
+
+      Fuel                     L
+      Drawn from the base    160
+      Drawn from caches        0
+      Burned                 160
+      Remaining in the tank    0
+
+      10 km farther: 40 L more from the base, and 5 trips in all.
+      11 km farther: no plan gets across km 20 to 81 and home. Depots are forbidden there, and each way burns 61 L of a load of 120 L.
+
+      """
+  })
+}
+
+test "doesn't go past the goal to burn the same" with scenarios {
+  with_tool(() => {
+    text =
+      "capacity 100\nreserve 0\ngoal 20\nstretch 0 200 1\ncache 10 500\ncache 30 500\nkeep 20 100\n"
+    run = run_command("-", input: text)
+    expect run.exit_code == 0 and run.stdout == """
+      To km 20 and home takes 10 L from the base, in 5 trips.
+
+      Place    km  Shuttles to it  Holds at first  Is brought  Holds at last  To keep
+      cache 1  10               0             500           0            350        0
+      goal     20               1               0         100            100      100
+      cache 2  30               0             500           0            500        0
+
+      Trip  Drive                     Take  Set out with  Burn  Leave  End with
+      1     base to cache 1             10            10    10      0         0
+      2     cache 1 to goal and back   100           100    20     80         0
+      3     cache 1 to goal             40            40    10     20        10
+      4     goal to cache 1              0            10    10      0         0
+      5     cache 1 to base             10            10    10      0         0
+
+      Fuel                     L
+      Drawn from the base     10
+      Drawn from caches      150
+      Burned                  60
+      Delivered              100
+      Remaining in the tank    0
+
+      Keeping fuel: 0 L more from the base than keeping none.
+      1 km farther: 0 L more from the base, and 6 trips in all.
+      10 km farther: 0 L more from the base, and 6 trips in all.
+
+      """
+  })
+}
+
+test "keep goal is one of the keep lines that there's a plan without" with scenarios {
+  with_tool(() => {
+    text = "capacity 120\ngoal 110\nstretch 0 200 1\nkeep goal 1\n"
+    expect run_command("- --max-loads 3", input: text) == refusal(
+      1,
+      "no plan has at most 3 loads on each leg. --max-loads allows more. "
+        + "There is a plan without the keep lines",
+    )
+  })
+}
+
+test "a cache's mistake comes before a keep line's, and those come lowest km first" with scenarios {
+  with_tool(() => {
+    in_zone = "capacity 100\ngoal 40\nstretch 0 200 1\nkeep 0 5\ncache 15 0\nforbid 10 20\n"
+    expect run_command("-", input: in_zone)
+      == refusal(2, "line 5: the cache is where depots are forbidden, from km 10 to 20")
+    at_base = "capacity 100\rgoal 40 # the camp\rstretch 0 200 1\r\nkeep 201 1\nkeep 0 5\n"
+    expect run_command("-", input: at_base) == refusal(2, "line 5: fuel can't be kept at the base")
+  })
+}
