@@ -7,7 +7,8 @@
 import ./fraction { Fraction, larger, smaller }
 import ./haul { haul_home }
 import ./legs { Estimate, Ground, Obstacle, is_too_long_to_shuttle }
-import ./solver { Outlook, Problem, Stock, usable_fuel }
+import ./problem { Problem, Stock, usable_fuel }
+import ./walk { Outlook, outlook_from }
 import ./zones { Zone }
 
 // Working out a few loads is usually enough to find a zone, and is much quicker.
@@ -130,7 +131,7 @@ fn stops(stocks: [Stock], zones: [Zone]) -> List<Stock> {
 fn within_limit(ground: Ground, outlook: Outlook, stop: Stock) -> Outlook? {
   balance = haul_home(ground, outlook.spare, outlook.at, stop.at).balance
   legs = ground.work_back(stop.at, outlook.demand(stop, balance)) catch Obstacle(_) { return none }
-  stop.outlook(legs.last()?.needs() else outlook.needed, balance)
+  outlook_from(stop, legs.last()?.needs() else outlook.needed, balance)
 }
 
 // Spare fuel that's too much to haul arrives whole, and legs that have too many loads need no more
@@ -140,10 +141,10 @@ fn by_shuttling(ground: Ground, outlook: Outlook, stop: Stock) -> Outlook {
   hauled = haul_home(ground, outlook.spare, outlook.at, stop.at)
   balance = hauled.balance.plus(outlook.spare.excess_over(most))
   legs = ground.work_back(stop.at, outlook.demand(stop, balance)) catch Obstacle(_) {
-    return stop.outlook(larger(outlook.needed, most), balance)
+    return outlook_from(stop, larger(outlook.needed, most), balance)
   }
 
-  stop.outlook(legs.last()?.needs() else outlook.needed, balance)
+  outlook_from(stop, legs.last()?.needs() else outlook.needed, balance)
 }
 
 // Returns none if one load isn't enough.
@@ -151,7 +152,7 @@ fn in_one_load(ground: Ground, outlook: Outlook, stop: Stock) -> Outlook? {
   width = outlook.at.minus(stop.at)
   sets_out = width.plus(outlook.needed).plus(width.excess_over(outlook.spare))
   if sets_out.is_above(ground.load) { return none }
-  stop.outlook(sets_out, smaller(outlook.spare, ground.load).minus(width))
+  outlook_from(stop, sets_out, smaller(outlook.spare, ground.load).minus(width))
 }
 
 // Without this, the work would grow with the square of the number of caches.

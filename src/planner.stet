@@ -1,7 +1,8 @@
 // Solves a traverse, and has the answer checked.
 import ./legs { Ground }
 import ./plan { Plan }
-import ./solver { Problem, Stock }
+import ./problem { Problem, Stock }
+import ./solver
 import ./thrift
 import ./traverse { Traverse }
 import ./trips
@@ -18,7 +19,7 @@ pub fn best_plan(traverse: Traverse, max_loads: Int) -> Plan {
 }
 
 pub fn has_plan(traverse: Traverse, max_loads: Int) -> Bool {
-  in_depths(traverse, max_loads).has_solution()
+  solver.has_solution(in_depths(traverse, max_loads))
 }
 
 pub fn in_depths(traverse: Traverse, max_loads: Int) -> Problem {

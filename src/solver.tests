@@ -199,7 +199,7 @@ test "weighing turns together finds the nearest of the cheapest, as trying each 
   problem = with_many_turns(edit rng)
   var best: List<Leg>? = none
   for turn in problem.turns() {
-    legs = problem.outward_legs(problem.ground, [turn]) catch _ { continue }
+    legs = outward_legs(problem, problem.ground, [turn]) catch _ { continue }
     if beats(cost_of(legs), best) { best = legs }
   }
 
@@ -218,7 +218,7 @@ test "a quick verdict is never wrong, at the lowest limit that has a plan or jus
   seed = each(0..2000)
   too_low = List
     .filled_by(60, index => index + 1)
-    .partition_point(limit => drawn_problem(seed, limit).best_outward_legs() is none)
+    .partition_point(limit => best_outward_legs(drawn_problem(seed, limit)) is none)
   for effort in [1, 2, 5] {
     if too_low > 0 {
       expect diagnosis.quick_verdict(drawn_problem(seed, too_low), effort) != true

@@ -7,7 +7,9 @@
 import ./fraction { Fraction, smaller }
 import ./haul { haul_home }
 import ./legs { Ground, Leg, Obstacle, burn_of }
-import ./solver { Problem, Solution, Stock, homeward_legs, left_behind, usable_fuel }
+import ./one_way { homeward_legs, left_behind, legs_to_get_to, with_way_home }
+import ./problem { Problem, Solution, Stock, usable_fuel }
+import ./walk { outlook_from }
 
 pub fn burn_less(problem: Problem, first: Solution) -> Solution {
   // The search only proposes, so a slip in it can't make a plan worse.
@@ -66,13 +68,13 @@ fn find_thriftiest(problem: Problem, first: Solution) -> Solution? {
 
   // A turn is out of reach if it burns more than the solver's plan just to get there.
   outward = problem.ground.limited_to(burn)
-  in_reach = turns[1..].partition_point(turn => problem.legs_to_get_to(turn, outward) is not none)
+  in_reach = turns[1..].partition_point(turn => legs_to_get_to(problem, turn, outward) is not none)
   if in_reach == 0 and left_over is none { return none }
   farthest = search.settle(left_over else first_turn, first_turn, turns[in_reach])
 
   count = turns.partition_point(turn => not turn.is_above(farthest))
   best = try best_of(count, number => search.best_stage(search.stop_at(turns[number - 1])))
-  problem.solution(search.outward_legs(best))
+  with_way_home(problem, search.outward_legs(best))
 }
 
 // Returns the nearest point that has usable fuel left when the tractor is home.
@@ -165,7 +167,7 @@ fn Search.is_plenty(self, stage: Stage, loads: Int) -> Bool {
 // such way, or it plainly burns more than the solver's.
 fn Search.stage_to(self, end: Stock, loads: Int) -> Stage? {
   offered = Stock { ..end, amount: smaller(end.amount, @homeward.load.times(Fraction(loads))) }
-  var outlook = offered.outlook(Fraction(0), Fraction(0))
+  var outlook = outlook_from(offered, Fraction(0), Fraction(0))
   var stocks: List<Stock> = [offered], last_first = List<Leg>()
   for stop in reverse @stops[..@count_before(end.at)] {
     balance = haul_home(@homeward, outlook.spare, outlook.at, stop.at).balance
@@ -175,7 +177,7 @@ fn Search.stage_to(self, end: Stock, loads: Int) -> Stage? {
     }
 
     last_first.append(legs)
-    outlook = stop.outlook(last_first[last_first.size - 1].needs(), balance)
+    outlook = outlook_from(stop, last_first[last_first.size - 1].needs(), balance)
     if outlook.needed.is_zero() and @settled_with(stop.at, outlook.spare) is not none { break }
     stocks.push(stop)
   }

@@ -2,6 +2,7 @@ import random
 import ./input
 import ./planner
 import ./sketch { reserve, sketch_with_choices }
+import ./solver
 import ./zones { Zones }
 
 test "a plan draws just what the solver's does, and is that plan unless it burns less" {
