@@ -5,7 +5,6 @@
 // bringing enough fuel back. So we work back once more, as if there were no limit. Then only a
 // *wide* zone can stop the tractor, which is one where a shuttle would burn its whole load.
 import ./fraction { Fraction, larger, smaller }
-import ./haul { haul_home }
 import ./legs { Estimate, Ground, Obstacle, is_too_long_to_shuttle }
 import ./problem { Problem, Stock, usable_fuel }
 import ./walk { Outlook, outlook_from }
@@ -129,22 +128,21 @@ fn stops(stocks: [Stock], zones: [Zone]) -> List<Stock> {
 
 // Returns none if that takes too many loads, or a zone is in the way.
 fn within_limit(ground: Ground, outlook: Outlook, stop: Stock) -> Outlook? {
-  balance = haul_home(ground, outlook.spare, outlook.at, stop.at).balance
-  legs = ground.work_back(stop.at, outlook.demand(stop, balance)) catch Obstacle(_) { return none }
-  outlook_from(stop, legs.last()?.needs() else outlook.needed, balance)
+  step = outlook.step_back(stop, ground, ground) catch Obstacle(_) { return none }
+  step.outlook
 }
 
-// Spare fuel that's too much to haul arrives whole, and legs that have too many loads need no more
-// than they're known to.
+// A step as if there were no limit, so it errs on the hopeful side where `step_back` would stop at
+// one. Spare fuel that's too much to haul arrives whole, and legs that have too many loads need no
+// more than they're known to.
 fn by_shuttling(ground: Ground, outlook: Outlook, stop: Stock) -> Outlook {
   most = ground.most_moved()
-  hauled = haul_home(ground, outlook.spare, outlook.at, stop.at)
-  balance = hauled.balance.plus(outlook.spare.excess_over(most))
-  legs = ground.work_back(stop.at, outlook.demand(stop, balance)) catch Obstacle(_) {
+  balance = outlook.haul_to(stop, ground).balance.plus(outlook.spare.excess_over(most))
+  step = outlook.step_with_balance(stop, ground, balance) catch Obstacle(_) {
     return outlook_from(stop, larger(outlook.needed, most), balance)
   }
 
-  outlook_from(stop, legs.last()?.needs() else outlook.needed, balance)
+  step.outlook
 }
 
 // Returns none if one load isn't enough.

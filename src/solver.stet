@@ -1,11 +1,10 @@
 // Finds the round trip that draws the least fuel from the base. Every point here is a depth.
 import ./diagnosis
 import ./fraction { Fraction, larger }
-import ./haul { haul_home }
 import ./legs { Ground, Leg, Obstacle }
 import ./one_way { legs_to_get_to, with_way_home }
 import ./problem { Problem, Solution, Stock, cost_of, usable_fuel }
-import ./walk { Outlook, outlook_from }
+import ./walk { Outlook }
 
 pub fn solve(problem: Problem) -> Solution {
   if diagnosis.quick_verdict(problem) == false { fail diagnosis.find_obstacle(problem) }
@@ -133,20 +132,20 @@ fn legs_hauling(
   has_room = homeward.max_loads < problem.ground.max_loads
   var last_first = List<Leg>(), outlook = Outlook { at: farthest }, could_haul_more = false
   for stop in reverse stops {
-    haul = haul_home(homeward, outlook.spare, outlook.at, stop.at)
+    haul = outlook.haul_to(stop, homeward)
     if has_room and outlook.spare.is_above(homeward.most_moved()) { could_haul_more = true }
     if haul.is_choked { could_haul_more = false }
     if could_haul_more and haul.balance.is_below(stop.lack()) { return none }
 
     has_choice = stop.at.is_below(farthest) and not stop.at.is_below(nearest)
-    legs = outward.work_back(stop.at, outlook.demand(stop, haul.balance)) catch obstacle {
+    step = outlook.step_with_balance(stop, outward, haul.balance) catch obstacle {
       if not has_choice { fail obstacle }
       outlook = Outlook { at: stop.at, spare: stop.amount }
       continue
     }
 
-    last_first.append(legs)
-    outlook = outlook_from(stop, last_first.last()?.needs() else Fraction(0), haul.balance)
+    last_first.append(step.legs)
+    outlook = step.outlook
     if has_choice { outlook = best_of_both(stop, outlook) }
   }
 

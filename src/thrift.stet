@@ -5,7 +5,6 @@
 // doesn't depend on what lies beyond the cache. So we settle it for each cache in turn, working out
 // from the base, and then compare the places to turn.
 import ./fraction { Fraction, smaller }
-import ./haul { haul_home }
 import ./legs { Ground, Leg, Obstacle, burn_of }
 import ./one_way { homeward_legs, left_behind, legs_to_get_to, with_way_home }
 import ./problem { Problem, Solution, Stock, usable_fuel }
@@ -170,14 +169,11 @@ fn Search.stage_to(self, end: Stock, loads: Int) -> Stage? {
   var outlook = outlook_from(offered, Fraction(0), Fraction(0))
   var stocks: List<Stock> = [offered], last_first = List<Leg>()
   for stop in reverse @stops[..@count_before(end.at)] {
-    balance = haul_home(@homeward, outlook.spare, outlook.at, stop.at).balance
+    // Legs that set out with more than this would burn more than the solver's whole plan.
     outward = @outward.limited_to(outlook.needed.plus(@burn))
-    legs = outward.work_back(stop.at, outlook.demand(stop, balance)) catch Obstacle(_) {
-      return none
-    }
-
-    last_first.append(legs)
-    outlook = outlook_from(stop, last_first[last_first.size - 1].needs(), balance)
+    step = outlook.step_back(stop, outward, @homeward) catch Obstacle(_) { return none }
+    last_first.append(step.legs)
+    outlook = step.outlook
     if outlook.needed.is_zero() and @settled_with(stop.at, outlook.spare) is not none { break }
     stocks.push(stop)
   }

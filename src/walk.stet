@@ -8,15 +8,33 @@
 // A place that lacks fuel is filled from what's spare, and the rest adds to the need. Saving the
 // spare fuel for later would only mean carrying some out and some home over the same ground.
 import ./fraction { Fraction, larger }
-import ./legs { Demand }
+import ./haul { Haul, haul_home }
+import ./legs { Demand, Ground, Leg }
 import ./problem { Stock }
 
 // What's needed to go on from a point, and what's spare there on the way back.
 pub data Outlook { at: Fraction, needed: Fraction = Fraction(0), spare: Fraction = Fraction(0) }
 
-// What the legs from `stop` have to meet. `balance` is what `haul_home` brings back to there.
-pub fn Outlook.demand(self, stop: Stock, balance: Fraction) -> Demand {
-  Demand { at: @at, amount: @needed, dry_at: stop.at.minus(balance) }
+// The legs that go on from a stop, with the last one first, and the outlook from that stop.
+pub data Step { legs: List<Leg>, outlook: Outlook }
+
+// Goes back to the stop before this point. `homeward` limits the spare fuel that's hauled to it,
+// and `outward` the legs that set out from it. Fails with an `Obstacle` if there are no such legs.
+pub fn Outlook.step_back(self, stop: Stock, outward: Ground, homeward: Ground) -> Step {
+  @step_with_balance(stop, outward, @haul_to(stop, homeward).balance)
+}
+
+// The first half of a step, for a caller that has to look at the haul.
+pub fn Outlook.haul_to(self, stop: Stock, homeward: Ground) -> Haul {
+  haul_home(homeward, @spare, @at, stop.at)
+}
+
+// The second half, given the haul's balance.
+pub fn Outlook.step_with_balance(self, stop: Stock, outward: Ground, balance: Fraction) -> Step {
+  demand = Demand { at: @at, amount: @needed, dry_at: stop.at.minus(balance) }
+  legs = outward.work_back(stop.at, demand)
+  outlook = outlook_from(stop, legs.last()?.needs() else @needed, balance)
+  Step { legs, outlook }
 }
 
 // The outlook from this stock, if the legs that go on from it use up `sets_out`.
