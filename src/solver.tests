@@ -1,9 +1,13 @@
 import random
+import ./fraction { Fraction }
 import ./helpers { number }
 import ./input
+import ./legs { Ground, Leg, Obstacle }
 import ./planner
+import ./problem { Stock, cost_of }
 import ./search { World, random_world, world_that_keeps_fuel }
 import ./sketch { random_sketch }
+import ./walk { walk_back }
 import ./zones { Zone, Zones }
 
 fn open_ground(load: Int, goal: Fraction) -> Problem {
@@ -193,14 +197,20 @@ fn with_many_turns(edit rng: random.Rng) -> Problem {
   problem
 }
 
-test "weighing turns together finds the nearest of the cheapest, as trying each would" {
+test "the shortcuts find the nearest of the cheapest turns, as a plain walk from each would" {
   set_time_limit(120s)
   var rng = random.new(each(0..2000))
   problem = with_many_turns(edit rng)
   var best: List<Leg>? = none
   for turn in problem.turns() {
-    legs = outward_legs(problem, problem.ground, [turn]) catch _ { continue }
-    if beats(cost_of(legs), best) { best = legs }
+    legs = walk_back(problem, turn, (outlook, stop) => {
+      outlook.step_back(stop, problem.ground, problem.ground)
+    }) catch _ {
+      continue
+    }
+
+    if best is some(other) and not cost_of(legs).is_below(cost_of(other)) { continue }
+    best = legs
   }
 
   expect (some(solve(problem).outward) catch _ { none }) == best

@@ -10,13 +10,30 @@
 import ./fraction { Fraction, larger }
 import ./haul { Haul, haul_home }
 import ./legs { Demand, Ground, Leg }
-import ./problem { Stock }
+import ./problem { Problem, Stock }
 
 // What's needed to go on from a point, and what's spare there on the way back.
 pub data Outlook { at: Fraction, needed: Fraction = Fraction(0), spare: Fraction = Fraction(0) }
 
 // The legs that go on from a stop, with the last one first, and the outlook from that stop.
 pub data Step { legs: List<Leg>, outlook: Outlook }
+
+// Returns the outward legs that draw the least from the base, if the tractor turns at `turn`.
+// `step_back` is `Outlook.step_back`, or a shortcut that stands in for it.
+pub fn walk_back<E>(
+  problem: Problem,
+  turn: Fraction,
+  step_back: fn(Outlook, Stock) -> Step fails E,
+) -> List<Leg> {
+  var last_first = List<Leg>(), outlook = Outlook { at: turn }
+  for stop in reverse problem.stops_as_far_as(turn) {
+    step = step_back(outlook, stop)
+    last_first.append(step.legs)
+    outlook = step.outlook
+  }
+
+  last_first.reversed()
+}
 
 // Goes back to the stop before this point. `homeward` limits the spare fuel that's hauled to it,
 // and `outward` the legs that set out from it. Fails with an `Obstacle` if there are no such legs.
