@@ -37,7 +37,8 @@ test "a zone isn't blamed for what was too much to work out" {
   var rng = random.new(each(0..3000))
   drawn = random_sketch(edit rng)
   problem = planner.in_depths(input.parse(drawn.file()), 1)
-  if find_obstacle(problem, effort: each(1..=3)) is :too_wide(zone) {
+  few = each(1..=3)
+  if find_obstacle(problem, quick_limit: few, first_fineness: few) is :too_wide(zone) {
     expect not drawn.beyond(whole(zone.from)).has_a_way(drawn.usual_steps(), none)
   }
 }
@@ -64,9 +65,11 @@ test "however little is worked out at first, the reason is true if the caches ar
   drawn = if each(false, true) { sketch_with_wide_zones(edit rng) } else { random_sketch(edit rng) }
   max_loads = drawn.caches.sum() / drawn.load + 1
   problem = planner.in_depths(input.parse(drawn.file()), max_loads)
-  obstacle = find_obstacle(problem, effort: 1)
+  obstacle = find_obstacle(problem, quick_limit: 1, first_fineness: 1)
   check_reason(drawn, obstacle)
-  for effort in [2, 3, 100] { expect find_obstacle(problem, effort) == obstacle }
+  for few in [2, 3, 100] {
+    expect find_obstacle(problem, quick_limit: few, first_fineness: few) == obstacle
+  }
 }
 
 test "the reason is the true one where fuel is kept" {
@@ -85,7 +88,7 @@ test "the reason is the true one where fuel is kept" {
 
     // It's the same however little is worked out at first, if the caches are within the limit.
     problem = planner.in_depths(traverse, drawn.caches.sum() / drawn.load + 1)
-    expect find_obstacle(problem, effort: 1) == obstacle
+    expect find_obstacle(problem, quick_limit: 1, first_fineness: 1) == obstacle
   }
 }
 

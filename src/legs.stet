@@ -44,9 +44,13 @@ pub fn is_too_long_to_shuttle(load: Fraction, length: Fraction) -> Bool {
 pub data Ground { load: Fraction, max_loads: Int, zones: Zones, estimate: Estimate? = none }
 
 // Each further load adds a leg and lengthens the fractions, so thousands take minutes to work out.
-// An estimate is exact up to `effort` loads. Beyond that it goes in strides, over each of which the
-// loads change by about one in `effort`. Its legs aren't for driving.
-pub data Estimate { effort: Int, guess: Guess }
+// An estimate is exact up to `fineness` loads. Beyond that it goes in strides, over each of which
+// the loads change by about one in `fineness`. Its legs aren't for driving.
+pub data Estimate { fineness: Int, guess: Guess }
+
+// If an estimate's guesses disagree, the next is this many times as fine. Those that were too rough
+// then add little to the time that the last one takes.
+pub const refinement = 4
 
 pub type Guess =
   | best   // No more is needed than truly is, and no less comes home.
@@ -59,9 +63,9 @@ pub data Stride { end: Fraction, is_hopeful: Bool }
 // Returns the next stride from `at` down toward `stop`, or none if the leg has to be exact.
 pub fn Ground.stride(self, at: Fraction, stop: Fraction, loads: Int) -> Stride? {
   estimate = try @estimate
-  if loads <= estimate.effort { return none }
+  if loads <= estimate.fineness { return none }
 
-  var end = larger(stop, at.minus(@load.over(Fraction(2 * estimate.effort + 2))))
+  var end = larger(stop, at.minus(@load.over(Fraction(2 * estimate.fineness + 2))))
   if @zones.last_before(at) is some(zone) {
     if not zone.to.is_below(at) { return Stride { end: zone.from, is_hopeful: false } }
     end = larger(end, zone.to)

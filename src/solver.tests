@@ -229,13 +229,13 @@ test "a quick verdict is never wrong, at the lowest limit that has a plan or jus
   too_low = List
     .filled_by(60, index => index + 1)
     .partition_point(limit => best_outward_legs(drawn_problem(seed, limit)) is none)
-  for effort in [1, 2, 5] {
+  for fineness in [1, 2, 5] {
     if too_low > 0 {
-      expect diagnosis.quick_verdict(drawn_problem(seed, too_low), effort) != true
+      expect quick_verdict(drawn_problem(seed, too_low), fineness) != true
     }
 
     if too_low < 60 {
-      expect diagnosis.quick_verdict(drawn_problem(seed, too_low + 1), effort) != false
+      expect quick_verdict(drawn_problem(seed, too_low + 1), fineness) != false
     }
   }
 }
@@ -244,5 +244,5 @@ test "a quick verdict is never wrong, at the lowest limit that has a plan or jus
 test "there's a quick verdict on a million loads, even if the limit is within 2% of that" {
   var problem = open_ground(1, number("7.1963633"))
   problem.ground.max_loads = each(1000, 980_000, 1_020_000, 4_000_000_000)
-  expect diagnosis.quick_verdict(problem) == (problem.ground.max_loads >= 1_000_000)
+  expect quick_verdict(problem) == (problem.ground.max_loads >= 1_000_000)
 }
