@@ -116,11 +116,18 @@ fn Search.settle(edit self, from: Fraction, first_turn: Fraction, last_turn: Fra
 // With no more than this, there's time to settle every one.
 const few_caches = 16
 
+// A stage with no more legs than this, out and back, is quick enough to work out for every cache.
+const few_legs = 32
+
+// The caches that are skipped hold less than one part in this many of what a long stage burns. More
+// parts would waste less, and take longer.
+const parts_of_burn = 4
+
 // A long stage is slow to work out, and small caches beyond it would each have one as long. Left
 // unsettled, they send home all that they can, but can't waste more than they hold.
 fn Stage.fuel_to_skip(self) -> Fraction {
-  is_long = @legs.outward.size + @legs.homeward.size > 32
-  if is_long { @legs.burn().over(Fraction(4)) } else { Fraction(0) }
+  is_long = @legs.outward.size + @legs.homeward.size > few_legs
+  if is_long { @legs.burn().over(Fraction(parts_of_burn)) } else { Fraction(0) }
 }
 
 // Tries sending home whole loads of this stock, or all of it.
