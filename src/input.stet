@@ -1,5 +1,5 @@
 // Reads the text that describes a traverse. README.md has the format.
-import ./caches { Cache, Caches }
+import ./amounts { Amount, Amounts }
 import ./fraction { Fraction, is_less }
 import ./route { Route }
 import ./traverse { Traverse }
@@ -229,27 +229,27 @@ fn parse_zones(entries: [Entry]) -> Zones {
   forbidden
 }
 
-spec fn Entry.gives(self, cache: Cache) -> Bool {
-  @numbers is [km, amount, ..] and cache.km == km and cache.amount == amount
+spec fn Entry.gives(self, amount: Amount) -> Bool {
+  @numbers is [km, litres, ..] and amount.km == km and amount.litres == litres
 }
 
 // Each amount is just what one line with that keyword says, and no such line is left out unless it
 // says 0.
-spec fn are_amounts_of(entries: [Entry], keyword: Keyword, caches: Caches) -> Bool {
-  (every cache in caches.all {
-    any entry in entries { entry.keyword == keyword and entry.gives(cache) }
+spec fn are_amounts_of(entries: [Entry], keyword: Keyword, found: Amounts) -> Bool {
+  (every amount in found.all {
+    any entry in entries { entry.keyword == keyword and entry.gives(amount) }
   })
     and every entry in entries {
-      if entry.keyword == keyword and entry.numbers is [_, amount, ..] and amount.top() > 0 {
-        any cache in caches.all { entry.gives(cache) }
+      if entry.keyword == keyword and entry.numbers is [_, litres, ..] and litres.top() > 0 {
+        any amount in found.all { entry.gives(amount) }
       }
     }
 }
 
-fn parse_caches(entries: [Entry], route: Route, forbidden: Zones) -> Caches {
+fn parse_caches(entries: [Entry], route: Route, forbidden: Zones) -> Amounts {
   claim if succeeds { are_amounts_of(entries, :cache, result) }
 
-  var found = Caches()
+  var found = Amounts()
   lines = in_order(entries, :cache)
   for index, entry in lines {
     invariant are_amounts_of(lines[..index], :cache, found)
@@ -266,16 +266,16 @@ fn parse_caches(entries: [Entry], route: Route, forbidden: Zones) -> Caches {
     }
 
     // allow(slow-guard): its only loop is over the digits of two numbers.
-    if amount.is_positive() { found.add(Cache { km, amount }) }
+    if amount.is_positive() { found.add(Amount { km, litres: amount }) }
   }
 
   found
 }
 
-fn parse_kept(entries: [Entry], route: Route, forbidden: Zones) -> Caches {
+fn parse_kept(entries: [Entry], route: Route, forbidden: Zones) -> Amounts {
   claim if succeeds { are_amounts_of(entries, :keep, result) }
 
-  var kept = Caches()
+  var kept = Amounts()
   lines = in_order(entries, :keep)
   for index, entry in lines {
     invariant are_amounts_of(lines[..index], :keep, kept)
@@ -293,7 +293,7 @@ fn parse_kept(entries: [Entry], route: Route, forbidden: Zones) -> Caches {
     }
 
     // allow(slow-guard): its only loop is over the digits of two numbers.
-    if amount.is_positive() { kept.add(Cache { km, amount }) }
+    if amount.is_positive() { kept.add(Amount { km, litres: amount }) }
   }
 
   kept

@@ -78,7 +78,7 @@ test "zones that touch are joined, and one can't be empty" {
 
 test "caches are put in order, and empty ones are left out" {
   caches = parse(valid + "cache 60 5\ncache 20 0\ncache 10.0 2").caches
-  expect caches.all.map(cache => "{cache.km}: {cache.amount}") == ["10: 2", "60: 5"]
+  expect caches.all.map(cache => "{cache.km}: {cache.litres}") == ["10: 2", "60: 5"]
 }
 
 test "a cache has to be on the route, and outside the zones" {
@@ -115,7 +115,7 @@ test "caches are refused just if a km is repeated, with the first two lines at t
 
 test "the fuel to keep is put in order, and keeping 0 is ignored" {
   kept = parse(valid + "keep 60 5\nkeep 20 0\ncache 10 9\nkeep 10.0 2").kept
-  expect kept.all.map(each => "{each.km}: {each.amount}") == ["10: 2", "60: 5"]
+  expect kept.all.map(each => "{each.km}: {each.litres}") == ["10: 2", "60: 5"]
   expect parse(valid + "keep 20 0") == parse(valid)
 }
 

@@ -1,7 +1,7 @@
 // A plan is a list of trips that has been driven through the ledger, from the base to the goal and
 // home. Nothing else can make one, and the figures that are printed come from its books.
 import big { Integer }
-import ./caches { Cache }
+import ./amounts { Amount }
 import ./fraction { Fraction, is_less, is_same }
 import ./ledger { Ledger, Orders, Record, base }
 import ./logbook { Run, account_for, drive_trip, terms_of }
@@ -53,11 +53,11 @@ pub spec fn is_stocked(books: Ledger) -> Bool {
   every index, site in books.sites { books.stocks[index].value() >= site.kept.value() }
 }
 
-pub spec fn Plan.leaves_at_least(self, kept: Cache) -> Bool {
+pub spec fn Plan.leaves_at_least(self, kept: Amount) -> Bool {
   any site, point in @points {
     is_same(point.km, kept.km)
       and @books.stocks.get(site) is some(stock)
-      and stock.value() * kept.amount.bottom() >= kept.amount.top() * @scale.value()
+      and stock.value() * kept.litres.bottom() >= kept.litres.top() * @scale.value()
   }
 }
 
@@ -124,34 +124,34 @@ fn check_stocks(books: Ledger) {
 }
 
 // No place is left with fewer litres than the traverse asks to keep there.
-pub proof fn no_place_is_short(plan: Plan, traverse: Traverse, kept: Cache) {
+pub proof fn no_place_is_short(plan: Plan, traverse: Traverse, kept: Amount) {
   require plan.is_for(traverse), traverse.kept.all.has(kept)
   claim plan.leaves_at_least(kept)
 
   if plan.points.find_where(point => is_same(point.km, kept.km)) is some(site) {
     (point, books, scale) = (plan.points[site], plan.books, plan.scale.value())
     prove point.is_true_to(traverse)
-    prove point.kept == kept.amount
+    prove point.kept == kept.litres
     prove point.is_entered_as(books.sites[site], books.cached[site], scale)
-    prove kept.amount.equals(books.sites[site].kept.value(), scale)
+    prove kept.litres.equals(books.sites[site].kept.value(), scale)
   }
 }
 
 // Nor with fewer than any smaller amount.
-pub proof fn leaves_what_is_covered(plan: Plan, traverse: Traverse, least: Cache) {
+pub proof fn leaves_what_is_covered(plan: Plan, traverse: Traverse, least: Amount) {
   require plan.is_for(traverse), traverse.kept.cover(least)
   claim plan.leaves_at_least(least)
 
   all = traverse.kept.all
-  if all.find_where(each => is_same(each.km, least.km) and not is_less(each.amount, least.amount))
+  if all.find_where(each => is_same(each.km, least.km) and not is_less(each.litres, least.litres))
       is some(at) {
     no_place_is_short(plan, traverse, all[at])
     prove every site, stock in plan.books.stocks {
-      if stock.value() * all[at].amount.bottom() >= all[at].amount.top() * plan.scale.value() {
-        stock.value() * least.amount.bottom() >= least.amount.top() * plan.scale.value()
+      if stock.value() * all[at].litres.bottom() >= all[at].litres.top() * plan.scale.value() {
+        stock.value() * least.litres.bottom() >= least.litres.top() * plan.scale.value()
       }
     } by {
-      is_enough_for_less(stock.value(), plan.scale.value(), all[at].amount, least.amount)
+      is_enough_for_less(stock.value(), plan.scale.value(), all[at].litres, least.litres)
     }
   }
 }

@@ -1,4 +1,4 @@
-import ./caches { Cache }
+import ./amounts { Amount }
 import ./helpers { number }
 import ./input
 import ./ledger { Breach }
@@ -53,11 +53,11 @@ test "a cache is counted once, however many trips stop at it" {
 
 test "a plan has to leave what's to be kept, even where it never stops" {
   var traverse = input.parse(short_way)
-  traverse.kept.add(Cache { km: number("10"), amount: number("1/7") })
+  traverse.kept.add(Amount { km: number("10"), litres: number("1/7") })
   home = one_way("0", "0")
   expect drive(traverse, [one_way("50", "20", leaves: "1/7"), home]) succeeds
   expect drive(traverse, [one_way("50", "20", leaves: "0.14"), home]) fails Shortfall.not_stocked
 
-  traverse.kept.add(Cache { km: number("15"), amount: number("1") })
+  traverse.kept.add(Amount { km: number("15"), litres: number("1") })
   expect drive(traverse, [one_way("50", "20", leaves: "5"), home]) fails Shortfall.not_stocked
 }

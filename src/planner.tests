@@ -1,5 +1,5 @@
 import random
-import ./caches { Cache, Caches }
+import ./amounts { Amount, Amounts }
 import ./every_use { least_drawn_and_burned }
 import ./fraction { Fraction, larger }
 import ./helpers { number }
@@ -84,9 +84,9 @@ test "lifting the zones or adding to a cache never costs fuel" {
   traverse = input.parse(text)
   expect is_no_dearer(Traverse { ..traverse, forbidden: Zones([]) }, than: traverse)
   for cache in traverse.caches.all {
-    more = cache.amount.plus(Fraction(1 + rng.below(50)))
-    richer = input.parse(text.replace("cache {cache.km} {cache.amount}", "cache {cache.km} {more}"))
-    expect richer.caches.amount_at(cache.km) == more and is_no_dearer(richer, than: traverse)
+    more = cache.litres.plus(Fraction(1 + rng.below(50)))
+    richer = input.parse(text.replace("cache {cache.km} {cache.litres}", "cache {cache.km} {more}"))
+    expect richer.caches.litres_at(cache.km) == more and is_no_dearer(richer, than: traverse)
   }
 }
 
@@ -151,7 +151,7 @@ const no_limit = 4_000_000_000
 // Draws a traverse that has a small plan, even without its caches.
 fn with_small_plan(edit rng: random.Rng) -> Traverse? {
   traverse = input.parse(random_sketch(edit rng).file())
-  _ = best_plan(Traverse { ..traverse, caches: Caches() }, 20) catch _ { return none }
+  _ = best_plan(Traverse { ..traverse, caches: Amounts() }, 20) catch _ { return none }
   traverse
 }
 
@@ -166,7 +166,7 @@ test "caches that aren't worth the way change nothing, and take no time" {
   for (count, apart, amount) in [(rng.below(500), 3, 1), (rng.below(5), 100_000, 1 << 60)] {
     for _ in 0..count {
       km = km.plus(Fraction(apart))
-      traverse.caches.add(Cache { km, amount: Fraction(amount) })
+      traverse.caches.add(Amount { km, litres: Fraction(amount) })
     }
   }
 
@@ -176,8 +176,8 @@ test "caches that aren't worth the way change nothing, and take no time" {
 // Fills each cache with as many loads as are allowed.
 fn with_full_caches(traverse: Traverse, max_loads: Int) -> Traverse {
   amount = traverse.load().times(Fraction(max_loads))
-  var caches = Caches()
-  for cache in traverse.caches.all { caches.add(Cache { km: cache.km, amount }) }
+  var caches = Amounts()
+  for cache in traverse.caches.all { caches.add(Amount { km: cache.km, litres: amount }) }
   Traverse { ..traverse, caches }
 }
 

@@ -1,7 +1,7 @@
 // Words a plan for the quartermaster.
 import big { Integer }
 import unicode { Align }
-import ./caches { Cache }
+import ./amounts { Amount }
 import ./fraction { Fraction }
 import ./ledger { base }
 import ./legs { Obstacle }
@@ -203,8 +203,8 @@ pub fn going_farther(
 ) -> Text {
   // Rule 15 of NOTES.md.
   claim before price(_, priced, _) {
-    camp = Cache { km: traverse.goal_km.plus(extra_km), amount: traverse.camp_fuel }
-    not camp.amount.is_positive() or priced.leaves_at_least(camp)
+    camp = Amount { km: traverse.goal_km.plus(extra_km), litres: traverse.camp_fuel }
+    not camp.litres.is_positive() or priced.leaves_at_least(camp)
   }
 
   goal_km = traverse.goal_km.plus(extra_km)
@@ -220,8 +220,8 @@ pub fn going_farther(
     return "{heading}: {explain(obstacle, farther, max_loads, notation)}."
   }
 
-  spec moved = Cache { km: goal_km, amount: traverse.camp_fuel }
-  prove if moved.amount.is_positive() { longer.leaves_at_least(moved) } by {
+  spec moved = Amount { km: goal_km, litres: traverse.camp_fuel }
+  prove if moved.litres.is_positive() { longer.leaves_at_least(moved) } by {
     leaves_what_is_covered(longer, farther, moved)
   }
 

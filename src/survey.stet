@@ -1,6 +1,6 @@
 // Finds what the traverse says of each place where the tractor stops, and opens the books with it.
 import big { Integer }
-import ./caches { Cache }
+import ./amounts { Amount }
 import ./fraction { Fraction, is_less, is_same }
 import ./ledger { Ledger, Site, base }
 import ./logbook { Terms, terms_of }
@@ -34,7 +34,7 @@ pub spec fn is_survey_of(points: [Point], traverse: Traverse) -> Bool {
     and take_in(points, traverse.kept.all)
 }
 
-pub spec fn take_in(points: [Point], places: [Cache]) -> Bool {
+pub spec fn take_in(points: [Point], places: [Amount]) -> Bool {
   every place in places {
     any point in points { is_same(point.km, place.km) }
   }
@@ -63,8 +63,8 @@ fn point_at(traverse: Traverse, depth: Fraction) -> Point {
   claim result.depth == depth and result.is_true_to(traverse)
 
   km = traverse.route.km_at(depth)
-  cached = traverse.caches.amount_at(km)
-  kept = traverse.kept.amount_at(km)
+  cached = traverse.caches.litres_at(km)
+  kept = traverse.kept.litres_at(km)
   Point { km, depth, cached, kept, allows_depot: traverse.forbidden.around(km) is none }
 }
 
@@ -169,7 +169,7 @@ proof fn places_follow_depths(
   traverse: Traverse,
   points: [Point],
   depths: [Fraction],
-  places: [Cache],
+  places: [Amount],
   at_places: [Fraction],
 ) {
   require points.size == depths.size, at_places.size == places.size
