@@ -3,6 +3,7 @@ import ./amounts { Amount, Amounts }
 import ./fraction { Fraction, is_less }
 import ./route { Route }
 import ./traverse { Traverse }
+import ./wording { Wording }
 import ./zones { Zone, Zones }
 
 // Something that's wrong with the text. It has no line if the mistake is that a line is missing.
@@ -56,10 +57,10 @@ pub fn parse(text: Str) -> Traverse {
   capacity = parse_capacity(entries)
   reserve = parse_reserve(entries, capacity)
   route = parse_route(entries)
-  goal_km = parse_km(required(entries, :goal), route)
+  goal_km = parse_goal(entries, route)
   forbidden = parse_zones(entries)
-  caches = parse_caches(entries, route, forbidden)
-  kept = parse_kept(with_goal_km(entries, goal_km), route, forbidden)
+  caches = parse_amounts(entries, :cache, :cached, route, forbidden)
+  kept = parse_amounts(with_goal_km(entries, goal_km), :keep, :kept, route, forbidden)
   camp_fuel = entries.first_where(entry => entry.names_goal)?.numbers[0] else Fraction(0)
   Traverse { capacity, reserve, goal_km, route, forbidden, caches, kept, camp_fuel }
 }
@@ -201,6 +202,20 @@ fn parse_route(entries: [Entry]) -> Route {
   route
 }
 
+fn parse_goal(entries: [Entry], route: Route) -> Fraction {
+  entry = required(entries, :goal)
+  km = entry.numbers[0]
+  if km.is_zero() { fail entry.mistake("the goal can't be at the base") }
+  check_on_route(entry, km, route)
+  km
+}
+
+fn check_on_route(entry: Entry, km: Fraction, route: Route) {
+  if km.is_above(route.end_km) {
+    fail entry.mistake("no stretch covers km {route.end_km} to {km}")
+  }
+}
+
 spec fn Entry.is_zone_of(self, forbidden: Zones) -> Bool {
   @numbers is [from, to, ..] and every km: Fraction {
     if is_less(from, km) and is_less(km, to) { forbidden.forbid(km) }
@@ -246,69 +261,34 @@ spec fn are_amounts_of(entries: [Entry], keyword: Keyword, found: Amounts) -> Bo
     }
 }
 
-fn parse_caches(entries: [Entry], route: Route, forbidden: Zones) -> Amounts {
-  claim if succeeds { are_amounts_of(entries, :cache, result) }
+fn parse_amounts(
+  entries: [Entry],
+  keyword: Keyword,
+  wording: Wording,
+  route: Route,
+  forbidden: Zones,
+) -> Amounts {
+  claim if succeeds { are_amounts_of(entries, keyword, result) }
 
   var found = Amounts()
-  lines = in_order(entries, :cache)
+  lines = in_order(entries, keyword)
   for index, entry in lines {
-    invariant are_amounts_of(lines[..index], :cache, found)
+    invariant are_amounts_of(lines[..index], keyword, found)
 
-    (km, amount) = (parse_km(entry, route), entry.numbers[1])
+    (km, litres) = (entry.numbers[0], entry.numbers[1])
+    if km.is_zero() { fail entry.mistake(wording.at_base()) }
+    check_on_route(entry, km, route)
     if lines.get(index - 1) is some(before) and before.numbers[0] == km {
-      fail entry.mistake("a cache at km {km} was already given on line {before.line}")
+      fail entry.mistake(wording.given_twice("{km}", before.line))
     }
 
     if forbidden.around(km) is some(zone) {
-      fail entry.mistake(
-        "the cache is where depots are forbidden, from km {zone.from} to {zone.to}"
-      )
+      fail entry.mistake(wording.in_zone("{zone.from}", "{zone.to}"))
     }
 
     // allow(slow-guard): its only loop is over the digits of two numbers.
-    if amount.is_positive() { found.add(Amount { km, litres: amount }) }
+    if litres.is_positive() { found.add(Amount { km, litres }) }
   }
 
   found
-}
-
-fn parse_kept(entries: [Entry], route: Route, forbidden: Zones) -> Amounts {
-  claim if succeeds { are_amounts_of(entries, :keep, result) }
-
-  var kept = Amounts()
-  lines = in_order(entries, :keep)
-  for index, entry in lines {
-    invariant are_amounts_of(lines[..index], :keep, kept)
-
-    if entry.numbers[0].is_zero() { fail entry.mistake("fuel can't be kept at the base") }
-    (km, amount) = (parse_km(entry, route), entry.numbers[1])
-    if lines.get(index - 1) is some(before) and before.numbers[0] == km {
-      fail entry.mistake("fuel to keep at km {km} was already given on line {before.line}")
-    }
-
-    if forbidden.around(km) is some(zone) {
-      fail entry.mistake(
-        "fuel can't be kept where depots are forbidden, from km {zone.from} to {zone.to}"
-      )
-    }
-
-    // allow(slow-guard): its only loop is over the digits of two numbers.
-    if amount.is_positive() { kept.add(Amount { km, litres: amount }) }
-  }
-
-  kept
-}
-
-// Returns an entry's first number, which has to be a point on the route other than the base.
-fn parse_km(entry: Entry, route: Route) -> Fraction {
-  km = entry.numbers[0]
-  if km.is_zero() {
-    fail entry.mistake("the {entry.keyword.name} can't be at the base")
-  }
-
-  if km.is_above(route.end_km) {
-    fail entry.mistake("no stretch covers km {route.end_km} to {km}")
-  }
-
-  km
 }

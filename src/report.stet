@@ -9,6 +9,7 @@ import ./logbook { Run }
 import ./plan { Plan, leaves_what_is_covered }
 import ./planner
 import ./traverse { CampInZone, Traverse }
+import ./wording { Wording }
 import ./zones { Zones }
 
 pub type Notation = rounded | exact
@@ -213,7 +214,7 @@ pub fn going_farther(
   heading = "{notation.show(extra_km)} km farther{assuming}"
   farther = traverse.with_goal_at(goal_km) catch CampInZone(camp) {
     (from, to) = (notation.show(camp.zone.from), notation.show(camp.zone.to))
-    return "{heading}: fuel can't be kept where depots are forbidden, from km {from} to {to}."
+    return "{heading}: {Wording.kept.in_zone(from, to)}."
   }
 
   longer = planner.best_plan(farther, max_loads) catch obstacle {
