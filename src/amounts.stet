@@ -1,5 +1,5 @@
 // Amounts of fuel along the route: what already lies there, or what's to be kept there.
-import ./fraction { Fraction, is_less, is_same, larger }
+import ./fraction { Fraction, is_less, is_same }
 
 pub data Amount { km: Fraction, litres: Fraction }
 
@@ -17,13 +17,6 @@ pub spec fn Amounts.hold(self, km: Fraction, litres: Fraction) -> Bool {
   }) and (litres.top() == 0 or any amount in @all { is_same(amount.km, km) })
 }
 
-// Whether the amount at that km is at least that much.
-pub spec fn Amounts.cover(self, least: Amount) -> Bool {
-  any amount in @all {
-    is_same(amount.km, least.km) and not is_less(amount.litres, least.litres)
-  }
-}
-
 pub fn Amounts.new() -> Amounts { Amounts { all: [] } }
 
 // Adds an amount that's farther than the others.
@@ -32,28 +25,6 @@ pub fn Amounts.add(edit self, amount: Amount) {
   claim @all == old @all + [amount]
 
   @all.push(amount)
-}
-
-pub fn Amounts.remove_at(edit self, km: Fraction) {
-  claim every amount in old @all { is_same(amount.km, km) or @all.has(amount) }
-  claim every amount in @all { (old @all).has(amount) and not is_same(amount.km, km) }
-
-  @all.retain(amount => amount.km.is_below(km) or amount.km.is_above(km))
-}
-
-// Raises the amount at that km to `least.amount`, if it's less.
-pub fn Amounts.top_up(edit self, least: Amount) {
-  claim @cover(least) and every amount in old @all { @cover(amount) }
-  claim every amount in @all {
-    (old @all).has(amount) or (is_same(amount.km, least.km) and amount.litres == least.litres)
-  }
-
-  passed = @all.partition_point(amount => amount.km.is_below(least.km))
-  if edit @all.get(passed) is some(next) and not next.km.is_above(least.km) {
-    next.litres = larger(next.litres, least.litres)
-  } else {
-    @all.insert(passed, least)
-  }
 }
 
 pub fn Amounts.litres_at(self, km: Fraction) -> Fraction {

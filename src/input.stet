@@ -1,6 +1,6 @@
 // Reads the text that describes a traverse. README.md has the format.
 import ./amounts { Amount, Amounts }
-import ./fraction { Fraction, is_less }
+import ./fraction { Fraction, is_less, is_same }
 import ./route { Route }
 import ./traverse { Traverse }
 import ./wording { Wording }
@@ -21,11 +21,14 @@ table Keyword | operands: Str  | count: Int {
   cache       | "KM LITRES"    | 2
   forbid      | "FROM TO"      | 2
   keep        | "KM LITRES"    | 2
+  keep_goal   | "LITRES"       | 1
 }
 
-// One line, which has as many numbers as its keyword takes. A `keep goal` line lacks its km until
-// `with_goal_km` puts that in.
-type Entry { line: Int, keyword: Keyword, numbers: List<Fraction>, names_goal: Bool }
+// `keep goal` is two words, so a line can begin with any keyword but that.
+const first_words: List<Keyword> = Keyword.all.filter(keyword => keyword != :keep_goal)
+
+// One line, which has as many numbers as its keyword takes.
+type Entry { line: Int, keyword: Keyword, numbers: List<Fraction> }
 
 fn Entry.mistake(self, problem: Str) -> Mistake { Mistake { line: @line, problem } }
 
@@ -38,19 +41,23 @@ pub fn parse(text: Str) -> Traverse {
   }
 
   claim if succeeds and parse_entries(text) returns lines {
-    are_amounts_of(lines, :cache, result.caches)
-      and are_amounts_of(with_goal_km(lines, result.goal_km), :keep, result.kept)
+    are_amounts_of(lines, :cache, result.caches) and are_amounts_of(lines, :keep, result.kept)
   }
 
   // The camp's fuel is what a `keep goal` line gives, and there's none without such a line.
   claim if succeeds and parse_entries(text) returns lines {
-    if lines.any(entry => entry.names_goal) {
+    if lines.any(entry => entry.keyword == :keep_goal) {
       any entry in lines {
-        entry.names_goal and entry.numbers.first() == result.camp_fuel
+        entry.keyword == :keep_goal and entry.numbers.first() == result.camp_fuel
       }
     } else {
       result.camp_fuel.top() == 0
     }
+  }
+
+  // No other line keeps fuel at the camp's km.
+  claim if succeeds and parse_entries(text) returns lines {
+    are_apart(lines, [:keep, :keep_goal], result.goal_km)
   }
 
   entries = parse_entries(text)
@@ -59,9 +66,10 @@ pub fn parse(text: Str) -> Traverse {
   route = parse_route(entries)
   goal_km = parse_goal(entries, route)
   forbidden = parse_zones(entries)
-  caches = parse_amounts(entries, :cache, :cached, route, forbidden)
-  kept = parse_amounts(with_goal_km(entries, goal_km), :keep, :kept, route, forbidden)
-  camp_fuel = entries.first_where(entry => entry.names_goal)?.numbers[0] else Fraction(0)
+  check_places(entries, [:cache], :cached, goal_km, route, forbidden)
+  check_places(entries, [:keep, :keep_goal], :kept, goal_km, route, forbidden)
+  (caches, kept) = (amounts_of(entries, :cache), amounts_of(entries, :keep))
+  camp_fuel = entries.first_where(entry => entry.keyword == :keep_goal)?.numbers[0] else Fraction(0)
   Traverse { capacity, reserve, goal_km, route, forbidden, caches, kept, camp_fuel }
 }
 
@@ -85,8 +93,8 @@ fn with_plain_line_ends(text: Str) -> Text {
 }
 
 fn parse_entry(line: Int, name: Str, operands: [Str]) -> Entry {
-  keyword = Keyword.from_name(name) else {
-    names = Keyword.all.map(each => each.name).join(", ")
+  keyword = first_words.first_where(each => each.name == name) else {
+    names = first_words.map(each => each.name).join(", ")
     fail Mistake { line, problem: "\"{name}\" isn't one of {names}" }
   }
 
@@ -103,22 +111,7 @@ fn parse_entry(line: Int, name: Str, operands: [Str]) -> Entry {
     numbers.push(number)
   }
 
-  Entry { line, keyword, numbers, names_goal }
-}
-
-// Returns the entries as they'd be if the goal's km had been written for the word `goal`.
-fn with_goal_km(entries: [Entry], goal_km: Fraction) -> List<Entry> {
-  claim result.size == entries.size and every index, entry in entries {
-    result[index].keyword == entry.keyword
-      and result[index].numbers
-        == (if entry.names_goal { [goal_km] + entry.numbers } else { entry.numbers })
-  }
-
-  entries.map(entry => if entry.names_goal {
-    Entry { ..entry, numbers: [goal_km] + entry.numbers, names_goal: false }
-  } else {
-    entry
-  })
+  Entry { line, keyword: if names_goal { :keep_goal } else { keyword }, numbers }
 }
 
 // Returns the entries that have this keyword, in the order of their first numbers, and then of
@@ -244,6 +237,64 @@ fn parse_zones(entries: [Entry]) -> Zones {
   forbidden
 }
 
+// Where the fuel of a `cache` or `keep` line is.
+fn Entry.km(self, goal_km: Fraction) -> Fraction {
+  claim result == @place(goal_km)
+
+  if @keyword == :keep_goal { goal_km } else { @numbers[0] }
+}
+
+spec fn Entry.place(self, goal_km: Fraction) -> Fraction? {
+  if @keyword == :keep_goal { goal_km } else { @numbers.first() }
+}
+
+spec fn Entry.is_before(self, other: Entry, goal_km: Fraction) -> Bool {
+  @place(goal_km) is some(km) and other.place(goal_km) is some(other_km) and is_less(km, other_km)
+}
+
+// No two lines that have any of these keywords are at the same km.
+spec fn are_apart(entries: [Entry], keywords: [Keyword], goal_km: Fraction) -> Bool {
+  opaque
+  every one in entries {
+    every other in entries {
+      if keywords.has(one.keyword) and keywords.has(other.keyword) {
+        one == other or one.is_before(other, goal_km) or other.is_before(one, goal_km)
+      }
+    }
+  }
+}
+
+// Refuses fuel that's in the wrong place, even if there's 0 of it. The lowest km comes first.
+fn check_places(
+  entries: [Entry],
+  keywords: [Keyword],
+  wording: Wording,
+  goal_km: Fraction,
+  route: Route,
+  forbidden: Zones,
+) {
+  claim if succeeds { are_apart(entries, keywords, goal_km) }
+
+  var lines = entries.filter(entry => keywords.has(entry.keyword))
+  lines.sort_with((a, b) => a.km(goal_km).is_below(b.km(goal_km)))
+  for index, entry in lines {
+    invariant every later in 0..index {
+      every earlier in 0..later { lines[earlier].is_before(lines[later], goal_km) }
+    }
+
+    km = entry.km(goal_km)
+    if km.is_zero() { fail entry.mistake(wording.at_base()) }
+    check_on_route(entry, km, route)
+    if lines.get(index - 1) is some(before) and not before.km(goal_km).is_below(km) {
+      fail entry.mistake(wording.given_twice("{km}", before.line))
+    }
+
+    if forbidden.around(km) is some(zone) {
+      fail entry.mistake(wording.in_zone("{zone.from}", "{zone.to}"))
+    }
+  }
+}
+
 spec fn Entry.gives(self, amount: Amount) -> Bool {
   @numbers is [km, litres, ..] and amount.km == km and amount.litres == litres
 }
@@ -261,14 +312,9 @@ spec fn are_amounts_of(entries: [Entry], keyword: Keyword, found: Amounts) -> Bo
     }
 }
 
-fn parse_amounts(
-  entries: [Entry],
-  keyword: Keyword,
-  wording: Wording,
-  route: Route,
-  forbidden: Zones,
-) -> Amounts {
-  claim if succeeds { are_amounts_of(entries, keyword, result) }
+// The lines have to have passed `check_places`.
+fn amounts_of(entries: [Entry], keyword: Keyword) -> Amounts {
+  claim are_amounts_of(entries, keyword, result)
 
   var found = Amounts()
   lines = in_order(entries, keyword)
@@ -276,15 +322,6 @@ fn parse_amounts(
     invariant are_amounts_of(lines[..index], keyword, found)
 
     (km, litres) = (entry.numbers[0], entry.numbers[1])
-    if km.is_zero() { fail entry.mistake(wording.at_base()) }
-    check_on_route(entry, km, route)
-    if lines.get(index - 1) is some(before) and before.numbers[0] == km {
-      fail entry.mistake(wording.given_twice("{km}", before.line))
-    }
-
-    if forbidden.around(km) is some(zone) {
-      fail entry.mistake(wording.in_zone("{zone.from}", "{zone.to}"))
-    }
 
     // allow(slow-guard): its only loop is over the digits of two numbers.
     if litres.is_positive() { found.add(Amount { km, litres }) }

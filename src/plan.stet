@@ -125,34 +125,16 @@ fn check_stocks(books: Ledger) {
 
 // No place is left with fewer litres than the traverse asks to keep there.
 pub proof fn no_place_is_short(plan: Plan, traverse: Traverse, kept: Amount) {
-  require plan.is_for(traverse), traverse.kept.all.has(kept)
+  require plan.is_for(traverse), traverse.asks_for(kept)
   claim plan.leaves_at_least(kept)
 
   if plan.points.find_where(point => is_same(point.km, kept.km)) is some(site) {
     (point, books, scale) = (plan.points[site], plan.books, plan.scale.value())
     prove point.is_true_to(traverse)
-    prove point.kept == kept.litres
+    prove not is_less(point.kept, kept.litres)
     prove point.is_entered_as(books.sites[site], books.cached[site], scale)
-    prove kept.litres.equals(books.sites[site].kept.value(), scale)
-  }
-}
-
-// Nor with fewer than any smaller amount.
-pub proof fn leaves_what_is_covered(plan: Plan, traverse: Traverse, least: Amount) {
-  require plan.is_for(traverse), traverse.kept.cover(least)
-  claim plan.leaves_at_least(least)
-
-  all = traverse.kept.all
-  if all.find_where(each => is_same(each.km, least.km) and not is_less(each.litres, least.litres))
-      is some(at) {
-    no_place_is_short(plan, traverse, all[at])
-    prove every site, stock in plan.books.stocks {
-      if stock.value() * all[at].litres.bottom() >= all[at].litres.top() * plan.scale.value() {
-        stock.value() * least.litres.bottom() >= least.litres.top() * plan.scale.value()
-      }
-    } by {
-      is_enough_for_less(stock.value(), plan.scale.value(), all[at].litres, least.litres)
-    }
+    prove point.kept.equals(books.sites[site].kept.value(), scale)
+    is_enough_for_less(books.stocks[site].value(), scale, point.kept, kept.litres)
   }
 }
 

@@ -36,8 +36,8 @@ pub fn in_depths(traverse: Traverse, max_loads: Int) -> Problem {
 // The solver sees only what each place has over the fuel to keep there, or lacks of it.
 fn stocks(traverse: Traverse) -> List<Stock> {
   var amounts = Map.of(traverse.caches.all, cache => (cache.km, cache.litres))
-  for kept in traverse.kept.all {
-    amounts[kept.km] = traverse.caches.litres_at(kept.km).minus(kept.litres)
+  for kept in traverse.to_keep() {
+    amounts[kept.km] = traverse.caches.litres_at(kept.km).minus(traverse.to_keep_at(kept.km))
   }
 
   var all = amounts.map((km, amount) => Stock { at: traverse.route.depth_at(km), amount })

@@ -6,7 +6,7 @@ import ./fraction { Fraction }
 import ./ledger { base }
 import ./legs { Obstacle }
 import ./logbook { Run }
-import ./plan { Plan, leaves_what_is_covered }
+import ./plan { Plan, no_place_is_short }
 import ./planner
 import ./traverse { CampInZone, Traverse }
 import ./wording { Wording }
@@ -223,7 +223,7 @@ pub fn going_farther(
 
   spec moved = Amount { km: goal_km, litres: traverse.camp_fuel }
   prove if moved.litres.is_positive() { longer.leaves_at_least(moved) } by {
-    leaves_what_is_covered(longer, farther, moved)
+    no_place_is_short(longer, farther, moved)
   }
 
   "{heading}: {price(plan, longer, notation)}."

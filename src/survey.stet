@@ -18,7 +18,7 @@ pub data Point {
 pub spec fn Point.is_true_to(self, traverse: Traverse) -> Bool {
   traverse.route.has_depth(@km, @depth)
     and traverse.caches.hold(@km, @cached)
-    and traverse.kept.hold(@km, @kept)
+    and traverse.keeps(@km, @kept)
     and @allows_depot == not traverse.forbidden.forbid(@km)
 }
 
@@ -31,7 +31,7 @@ pub spec fn is_survey_of(points: [Point], traverse: Traverse) -> Bool {
     and (every point in points { point.is_true_to(traverse) })
     and (every index in 1..points.size { is_less(points[index - 1].km, points[index].km) })
     and take_in(points, traverse.caches.all)
-    and take_in(points, traverse.kept.all)
+    and take_in_kept(points, traverse)
 }
 
 pub spec fn take_in(points: [Point], places: [Amount]) -> Bool {
@@ -40,12 +40,21 @@ pub spec fn take_in(points: [Point], places: [Amount]) -> Bool {
   }
 }
 
+pub spec fn take_in_kept(points: [Point], traverse: Traverse) -> Bool {
+  every asked: Amount {
+    if traverse.asks_for(asked) {
+      any point in points { is_same(point.km, asked.km) }
+    }
+  }
+}
+
 // Returns the base, the caches, the places where fuel is kept, and the stops, which are depths.
 pub fn find_points(traverse: Traverse, stops: [Fraction]) -> List<Point> {
   claim is_survey_of(result, traverse)
 
   at_caches = traverse.caches.all.map(cache => traverse.route.depth_at(cache.km))
-  at_kept = traverse.kept.all.map(kept => traverse.route.depth_at(kept.km))
+  to_keep = traverse.to_keep()
+  at_kept = to_keep.map(kept => traverse.route.depth_at(kept.km))
   var wanted = copy at_caches
   wanted.extend(at_kept)
   wanted.extend(stops)
@@ -54,7 +63,7 @@ pub fn find_points(traverse: Traverse, stops: [Fraction]) -> List<Point> {
   depths = in_order(wanted)
   points = depths.map(depth => point_at(traverse, depth))
   proof places_follow_depths(traverse, points, depths, traverse.caches.all, at_caches)
-  proof places_follow_depths(traverse, points, depths, traverse.kept.all, at_kept)
+  proof places_follow_depths(traverse, points, depths, to_keep, at_kept)
   proof km_follow_depths(traverse, points, depths, at_base)
   points
 }
@@ -64,7 +73,7 @@ fn point_at(traverse: Traverse, depth: Fraction) -> Point {
 
   km = traverse.route.km_at(depth)
   cached = traverse.caches.litres_at(km)
-  kept = traverse.kept.litres_at(km)
+  kept = traverse.to_keep_at(km)
   Point { km, depth, cached, kept, allows_depot: traverse.forbidden.around(km) is none }
 }
 
@@ -147,7 +156,7 @@ proof fn km_follow_depths(
   require points.size == depths.size, is_rising(depths)
   require every i, point in points { point.depth == depths[i] and point.is_true_to(traverse) }
   require at_base.top() == 0, has_value(depths, at_base)
-  require take_in(points, traverse.caches.all), take_in(points, traverse.kept.all)
+  require take_in(points, traverse.caches.all), take_in_kept(points, traverse)
   claim is_survey_of(points, traverse)
 
   way = traverse.route
