@@ -5,6 +5,7 @@ import ./fraction { Fraction }
 import ./input
 import ./planner
 import ./report { Notation }
+import ./what_if
 
 // Plans the fuel depots and shuttle trips that get a tractor to a goal and home again.
 //
@@ -44,17 +45,21 @@ fn main() -> u8 {
   text = read_text(options.file.path()) catch e { return stop(:bad_input, "{e}") }
   traverse = input.parse(text) catch mistake { return stop(:bad_input, mistake.message()) }
   notation: Notation = if options.exact { :exact } else { :rounded }
-  plan = planner.best_plan(traverse, options.max_loads) catch obstacle {
-    return stop(:no_plan, report.no_plan(obstacle, traverse, options.max_loads, notation))
+  max_loads = options.max_loads
+  plan = planner.best_plan(traverse, max_loads) catch obstacle {
+    is_for_keeping = what_if.is_keeping_to_blame(traverse, max_loads)
+    return stop(:no_plan, report.no_plan(traverse, obstacle, is_for_keeping, max_loads, notation))
   }
 
   Console.print(report.describe(traverse, plan, notation))
   if traverse.keeps_fuel() {
-    Console.print(report.keeping_fuel(traverse, plan, options.max_loads, notation))
+    cost = what_if.cost_of_keeping(traverse, plan, max_loads)
+    Console.print(report.keeping_fuel(cost, notation))
   }
 
   for extra_km in options.extra_distances() {
-    Console.print(report.going_farther(traverse, plan, extra_km, options.max_loads, notation))
+    farther = what_if.going_farther(traverse, plan, extra_km, max_loads)
+    Console.print(report.going_farther(traverse, extra_km, farther, max_loads, notation))
   }
 
   0

@@ -1,14 +1,13 @@
 // Words a plan for the quartermaster.
 import big { Integer }
 import unicode { Align }
-import ./amounts { Amount }
 import ./fraction { Fraction }
 import ./ledger { base }
 import ./legs { Obstacle }
 import ./logbook { Run }
-import ./plan { Plan, no_place_is_short }
-import ./planner
-import ./traverse { CampInZone, Traverse }
+import ./plan { Plan }
+import ./traverse { Traverse }
+import ./what_if { Farther, Price }
 import ./wording { Wording }
 import ./zones { Zones }
 
@@ -87,12 +86,13 @@ fn places(traverse: Traverse, plan: Plan) -> List<Place> {
 
 fn Report.litres(self, units: Integer) -> Text { @notation.show(@plan.litres(units)) }
 
-fn trips_text(plan: Plan) -> Text { plan.trip_count().with_noun("trip", "trips") }
+fn trips_text(count: Int) -> Text { count.with_noun("trip", "trips") }
 
 fn Report.summary(self, traverse: Traverse) -> Text {
   goal = @notation.show_place(traverse.goal_km, traverse.forbidden)
   cost = @notation.show(@plan.cost())
-  var text = "To km {goal} and home takes {cost} L from the base, in {trips_text(@plan)}.\n"
+  trips = trips_text(@plan.trip_count())
+  var text = "To km {goal} and home takes {cost} L from the base, in {trips}.\n"
   farthest = @plan.runs.map(run => run.record.orders.to).max() else panic("a plan has trips")
   turn = @plan.points[farthest]
   if turn.km != traverse.goal_km {
@@ -184,65 +184,45 @@ fn format_table(rows: [List<Text>], text_columns: Int) -> Text {
   unicode.format_table(rows, alignments)
 }
 
-// Compares `plan` with the best one that keeps no fuel.
-pub fn keeping_fuel(traverse: Traverse, plan: Plan, max_loads: Int, notation: Notation) -> Text {
-  plain = planner.best_plan(traverse.keeping_none(), max_loads) catch _ {
-    panic("keeping no fuel rules out no plan")
-  }
-
-  extra = notation.show(plan.cost().minus(plain.cost()))
-  "Keeping fuel: {extra} L more from the base than keeping none."
+pub fn keeping_fuel(cost: Fraction, notation: Notation) -> Text {
+  "Keeping fuel: {notation.show(cost)} L more from the base than keeping none."
 }
 
-// Compares `plan` with the best one for a goal that's `extra_km` farther, or says why there's none.
+// Gives the price of a goal that's `extra_km` farther, or says why there's none.
 pub fn going_farther(
   traverse: Traverse,
-  plan: Plan,
   extra_km: Fraction,
+  farther: Farther,
   max_loads: Int,
   notation: Notation,
 ) -> Text {
-  // Rule 15 of NOTES.md.
-  claim before price(_, priced, _) {
-    camp = Amount { km: traverse.goal_km.plus(extra_km), litres: traverse.camp_fuel }
-    not camp.litres.is_positive() or priced.leaves_at_least(camp)
-  }
-
-  goal_km = traverse.goal_km.plus(extra_km)
-  is_off_route = goal_km.is_above(traverse.route.end_km)
+  is_off_route = traverse.goal_km.plus(extra_km).is_above(traverse.route.end_km)
   assuming = if is_off_route { ", at the last stretch's burn rate" } else { "" }
-  heading = "{notation.show(extra_km)} km farther{assuming}"
-  farther = traverse.with_goal_at(goal_km) catch CampInZone(camp) {
-    (from, to) = (notation.show(camp.zone.from), notation.show(camp.zone.to))
-    return "{heading}: {Wording.kept.in_zone(from, to)}."
+  outcome = match farther {
+    :priced(price) => price_text(price, notation)
+    :camp_in_zone(zone) => Wording.kept.in_zone(notation.show(zone.from), notation.show(zone.to))
+    :no_plan(obstacle) => explain(obstacle, traverse, max_loads, notation)
   }
 
-  longer = planner.best_plan(farther, max_loads) catch obstacle {
-    return "{heading}: {explain(obstacle, farther, max_loads, notation)}."
-  }
-
-  spec moved = Amount { km: goal_km, litres: traverse.camp_fuel }
-  prove if moved.litres.is_positive() { longer.leaves_at_least(moved) } by {
-    no_place_is_short(longer, farther, moved)
-  }
-
-  "{heading}: {price(plan, longer, notation)}."
+  "{notation.show(extra_km)} km farther{assuming}: {outcome}."
 }
 
-fn price(plan: Plan, longer: Plan, notation: Notation) -> Text {
-  extra = longer.cost().minus(plan.cost())
-  difference = "{notation.show(extra.abs())} L {if extra.is_negative() { "less" } else { "more" }}"
-  "{difference} from the base, and {trips_text(longer)} in all"
+fn price_text(price: Price, notation: Notation) -> Text {
+  direction = if price.extra.is_negative() { "less" } else { "more" }
+  litres = notation.show(price.extra.abs())
+  "{litres} L {direction} from the base, and {trips_text(price.trips)} in all"
 }
 
 // Says why there's no plan, and whether it's for the fuel that's kept.
-pub fn no_plan(obstacle: Obstacle, traverse: Traverse, max_loads: Int, notation: Notation) -> Text {
+pub fn no_plan(
+  traverse: Traverse,
+  obstacle: Obstacle,
+  is_keeping_to_blame: Bool,
+  max_loads: Int,
+  notation: Notation,
+) -> Text {
   reason = explain(obstacle, traverse, max_loads, notation)
-  if traverse.keeps_fuel() and planner.has_plan(traverse.keeping_none(), max_loads) {
-    return "{reason}. There is a plan without the keep lines"
-  }
-
-  reason
+  if is_keeping_to_blame { "{reason}. There is a plan without the keep lines" } else { reason }
 }
 
 fn explain(obstacle: Obstacle, traverse: Traverse, max_loads: Int, notation: Notation) -> Text {

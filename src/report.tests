@@ -1,6 +1,7 @@
 import random
 import ./helpers { number }
 import ./input
+import ./planner
 
 // A few metres from that km, or right on it.
 fn near(edit rng: random.Rng, km: Int) -> Fraction {
