@@ -3,14 +3,16 @@ import random
 import server/scenarios { CommandResult, run_command }
 import ./sketch { random_sketch }
 
-const one_stretch = "capacity 100\ngoal 60\nstretch 0 100 1\n"
-const two_stretches = "capacity 130\nreserve 10\ngoal 170\nstretch 0 50 0.6\nstretch 50 170 0.55\n"
+pub const one_stretch = "capacity 100\ngoal 60\nstretch 0 100 1\n"
 
-fn with_tool(scene: fn()) {
+pub const two_stretches =
+  "capacity 130\nreserve 10\ngoal 170\nstretch 0 50 0.6\nstretch 50 170 0.55\n"
+
+pub fn with_tool(scene: fn()) {
   scenarios.run(main, autostart: false, files: [("route", two_stretches)], scene)
 }
 
-fn refusal(exit_code: u8, message: Str) -> CommandResult {
+pub fn refusal(exit_code: u8, message: Str) -> CommandResult {
   CommandResult { exit_code, stderr: "depots: {message}\n" }
 }
 
@@ -46,33 +48,6 @@ test "prints the depots, the trips and the fuel" with scenarios {
       10 km farther, at the last stretch's burn rate: 33 L more from the base, and 9 trips in all.
 
       """
-  })
-}
-
-test "prints exact fractions if asked, and reads standard input" with scenarios {
-  with_tool(() => {
-    expect run_command("--exact -", input: two_stretches).stdout.contains("depot 2  670/11")
-  })
-}
-
-test "says why it printed no plan" with scenarios {
-  with_tool(() => {
-    expect run_command("nowhere") == refusal(2, `"nowhere": no such file or folder`)
-    expect run_command("-", input: "\ngoal") == refusal(2, `line 2: expected "goal KM"`)
-    expect run_command("route --max-loads 0").exit_code == 2
-    expect run_command("route --max-loads 3").exit_code == 0
-    expect run_command("route --max-loads 2")
-      == refusal(1, "no plan has at most 2 loads on each leg. --max-loads allows more")
-  })
-}
-
-test "names a zone that's too wide to cross" with scenarios {
-  with_tool(() => {
-    expect run_command("-", input: two_stretches + "forbid 10 120") == refusal(
-      1,
-      "no plan gets across km 10 to 120 and home. Depots are forbidden there, and each way burns "
-        + "62.5 L of a load of 120 L",
-    )
   })
 }
 
@@ -116,7 +91,7 @@ test "prices each extra distance, or says what's in its way" with scenarios {
   })
 }
 
-const ridge: [u8] = embed "../examples/ridge.txt"
+pub const ridge: [u8] = embed "../examples/ridge.txt"
 const readme: [u8] = embed "../README.md"
 
 test "README.md shows what the example prints" with scenarios {
@@ -124,162 +99,6 @@ test "README.md shows what the example prints" with scenarios {
     printed = run_command("-", input: ridge.utf8_lossy()).stdout
     indented = printed.lines().map(line => if line.is_empty() { "" } else { "    {line}" })
     expect printed.size > 0 and readme.contains(indented.join("\n"))
-  })
-}
-
-test "refuses a cache that's given twice" with scenarios {
-  with_tool(() => {
-    expect run_command("-", input: ridge.utf8_lossy() + "cache 260 300\n")
-      == refusal(2, "line 13: a cache at km 260 was already given on line 11")
-    expect run_command("-", input: one_stretch + "cache 10.0 0\ncache 20/2 7\n")
-      == refusal(2, "line 5: a cache at km 10 was already given on line 4")
-  })
-}
-
-test "doesn't show a depot among the crevasses" with scenarios {
-  with_tool(() => {
-    printed = run_command("-", input: one_stretch + "forbid 5 10.124\n").stdout
-    expect printed == """
-      To km 60 and home takes ~140.25 L from the base, in 5 trips.
-      Figures with ~ are rounded, and can leave the tractor a little short. --exact gives the true ones.
-
-      Place        km  Shuttles to it  Holds at first  Is brought  Holds at last
-      depot 1  10.124               1               0      ~79.75              0
-      goal         60               0               0           0              0
-
-      Trip  Drive                       Take  Set out with    Burn   Leave  End with
-      1     base to depot 1 and back     100           100  ~20.25  ~79.75         0
-      2     base to depot 1           ~40.25        ~40.25  ~10.12       0    ~30.12
-      3     depot 1 to goal           ~69.63        ~99.75  ~49.88       0    ~49.88
-      4     goal to depot 1                0        ~49.88  ~49.88       0         0
-      5     depot 1 to base           ~10.12        ~10.12  ~10.12       0         0
-
-      Fuel                         L
-      Drawn from the base    ~140.25
-      Drawn from caches            0
-      Burned                 ~140.25
-      Remaining in the tank        0
-
-      1 km farther: ~3.75 L more from the base, and 5 trips in all.
-      10 km farther: ~39.75 L more from the base, and 5 trips in all.
-
-      """
-  })
-}
-
-test "warns that rounded figures can leave the tractor short" with scenarios {
-  with_tool(() => {
-    printed = run_command("-", input: one_stretch + "forbid 5 10.126\n").stdout
-    expect printed == """
-      To km 60 and home takes ~140.25 L from the base, in 5 trips.
-      Figures with ~ are rounded, and can leave the tractor a little short. --exact gives the true ones.
-
-      Place        km  Shuttles to it  Holds at first  Is brought  Holds at last
-      depot 1  ~10.13               1               0      ~79.75              0
-      goal         60               0               0           0              0
-
-      Trip  Drive                       Take  Set out with    Burn   Leave  End with
-      1     base to depot 1 and back     100           100  ~20.25  ~79.75         0
-      2     base to depot 1           ~40.25        ~40.25  ~10.13       0    ~30.13
-      3     depot 1 to goal           ~69.62        ~99.75  ~49.87       0    ~49.87
-      4     goal to depot 1                0        ~49.87  ~49.87       0         0
-      5     depot 1 to base           ~10.13        ~10.13  ~10.13       0         0
-
-      Fuel                         L
-      Drawn from the base    ~140.25
-      Drawn from caches            0
-      Burned                 ~140.25
-      Remaining in the tank        0
-
-      1 km farther: ~3.75 L more from the base, and 5 trips in all.
-      10 km farther: ~39.75 L more from the base, and 5 trips in all.
-
-      """
-  })
-}
-
-test "an exact plan has no warning, and no long decimals" with scenarios {
-  with_tool(() => {
-    printed = run_command("- --exact", input: one_stretch + "forbid 5 10.124\n").stdout
-    expect printed == """
-      To km 60 and home takes 17531/125 L from the base, in 5 trips.
-
-      Place          km  Shuttles to it  Holds at first  Is brought  Holds at last
-      depot 1  2531/250               1               0    9969/125              0
-      goal           60               0               0           0              0
-
-      Trip  Drive                          Take  Set out with       Burn     Leave   End with
-      1     base to depot 1 and back        100           100   2531/125  9969/125          0
-      2     base to depot 1            5031/125      5031/125   2531/250         0   7531/250
-      3     depot 1 to goal           17407/250     12469/125  12469/250         0  12469/250
-      4     goal to depot 1                   0     12469/250  12469/250         0          0
-      5     depot 1 to base            2531/250      2531/250   2531/250         0          0
-
-      Fuel                           L
-      Drawn from the base    17531/125
-      Drawn from caches              0
-      Burned                 17531/125
-      Remaining in the tank          0
-
-      1 km farther: 469/125 L more from the base, and 5 trips in all.
-      10 km farther: 4969/125 L more from the base, and 5 trips in all.
-
-      """
-  })
-}
-
-test "doesn't warn if only the cost of going farther is rounded" with scenarios {
-  with_tool(() => {
-    printed = run_command("- --farther 1/3", input: one_stretch + "cache 10 5\ncache 11 5\n").stdout
-    expect printed == """
-      To km 60 and home takes 120 L from the base, in 9 trips.
-
-      Place    km  Shuttles to it  Holds at first  Is brought  Holds at last
-      depot 1   5               1               0          90              0
-      cache 1  10               0               5           0              0
-      cache 2  11               0               5           0              0
-      goal     60               0               0           0              0
-
-      Trip  Drive                     Take  Set out with  Burn  Leave  End with
-      1     base to depot 1 and back   100           100    10     90         0
-      2     base to depot 1             20            20     5      0        15
-      3     depot 1 to cache 1          85           100     5      0        95
-      4     cache 1 to cache 2           0            95     1      0        94
-      5     cache 2 to goal              4            98    49      0        49
-      6     goal to cache 2              0            49    49      0         0
-      7     cache 2 to cache 1           1             1     1      0         0
-      8     cache 1 to depot 1           5             5     5      0         0
-      9     depot 1 to base              5             5     5      0         0
-
-      Fuel                     L
-      Drawn from the base    120
-      Drawn from caches       10
-      Burned                 130
-      Remaining in the tank    0
-
-      ~0.33 km farther: ~1.33 L more from the base, and 9 trips in all.
-
-      """
-  })
-}
-
-test "names the farthest zone that's in the way, with a large cache beyond it" with scenarios {
-  with_tool(() => {
-    var text = "capacity 150\ngoal 1300\nstretch 0 1300 1\nforbid 100 300\nforbid 400 500\n"
-    text.add("cache 1300 110000\n")
-    for km in 500..=1200 by 100 { text.add("cache {km} 100\n") }
-    expect run_command("-", input: text) == refusal(
-      1,
-      "no plan gets across km 400 to 500 and home. Depots are forbidden there, and each way burns "
-        + "100 L of a load of 150 L",
-    )
-  })
-}
-
-test "a message gives the km as it was written" with scenarios {
-  with_tool(() => {
-    expect run_command("-", input: "capacity 100\ngoal 60\nstretch 0 10.125 1\nstretch 11 100 1\n")
-      == refusal(2, "line 4: no stretch covers km 10.125 to 11")
   })
 }
 
@@ -493,38 +312,10 @@ test "keeping 0 litres changes nothing that's printed" with scenarios {
   })
 }
 
-test "refuses fuel that's kept in a zone, or by two lines" with scenarios {
-  with_tool(() => {
-    text = "capacity 100\ngoal 40\nstretch 0 200 1\n"
-    expect run_command("-", input: text + "forbid 30.125 50\nkeep 40 10\n")
-      == refusal(2, "line 5: fuel can't be kept where depots are forbidden, from km 30.125 to 50")
-    expect run_command("-", input: text + "keep 10.0 0\ncache 10 5\nkeep 20/2 7\n")
-      == refusal(2, "line 6: fuel to keep at km 10 was already given on line 4")
-  })
-}
-
 test "the help gives the keep lines" with scenarios {
   with_tool(() => {
     expect run_command("--help").stdout.contains("keep KM LITRES")
     expect run_command("--help").stdout.contains("keep goal LITRES")
-  })
-}
-
-test "says so if there's a plan without the keep lines, at the same limit" with scenarios {
-  with_tool(() => {
-    text = "capacity 100\nreserve 0\ngoal 70\nstretch 0 200 1\ncache 70 60\nforbid 10 70\n"
-    expect run_command("-", input: text + "keep 70 41\n") == refusal(
-      1,
-      "no plan gets across km 10 to 70 and home. Depots are forbidden there, and each way burns "
-        + "60 L of a load of 100 L. There is a plan without the keep lines",
-    )
-
-    keeping = two_stretches + "keep 170 100"
-    limit = "loads on each leg. --max-loads allows more"
-    expect run_command("- --max-loads 2", input: keeping)
-      == refusal(1, "no plan has at most 2 {limit}")
-    expect run_command("- --max-loads 3", input: keeping)
-      == refusal(1, "no plan has at most 3 {limit}. There is a plan without the keep lines")
   })
 }
 
@@ -561,16 +352,6 @@ test "keeping 0 litres at the goal changes nothing that's printed" with scenario
   with_tool(() => {
     text = "capacity 100\nreserve 0\ngoal 40\nstretch 0 200 1\n" + each("", "forbid 45 55\n")
     expect run_command("-", input: text + "keep goal 0\n") == run_command("-", input: text)
-  })
-}
-
-test "refuses a second keep at the goal, and the word goal for a cache" with scenarios {
-  with_tool(() => {
-    text = "capacity 100\ngoal 40\nstretch 0 200 1\nkeep goal 10\n"
-    expect run_command("-", input: text + "keep 40.0 7\n")
-      == refusal(2, "line 5: fuel to keep at km 40 was already given on line 4")
-    expect run_command("-", input: text + "cache goal 7\n")
-      == refusal(2, `line 5: "goal" isn't a number such as 12, 1.25 or 4/3`)
   })
 }
 
@@ -737,52 +518,6 @@ test "there's no price if the tractor could go farther, but not with the camp's 
       "\n50 km farther: no plan gets across km 30 to 80 and home. Depots are forbidden there, "
         + "and each way burns 50 L of a load of 100 L.\n"
     )
-  })
-}
-
-test "a saving is rounded like any other figure" with scenarios {
-  with_tool(() => {
-    text = "capacity 100\ngoal 10\nstretch 0 200 1\nkeep goal 1/3\nkeep 11 30\n"
-    expect run_command("-", input: text).stdout.contains("\n1 km farther: ~0.33 L less from")
-    expect run_command("- --exact", input: text).stdout.contains("\n1 km farther: 1/3 L less from")
-  })
-}
-
-test "a goal that's far out of reach is refused in the usual words" with scenarios {
-  with_tool(() => {
-    text = "capacity 100\nreserve 10\nstretch 0 9000 0.35\n"
-    expect run_command("- --max-loads 30000", input: text + "goal 3000")
-      == refusal(1, "no plan has at most 30000 loads on each leg. --max-loads allows more")
-    run = run_command("- --farther 2000 --max-loads 30000", input: text + "goal 200")
-    expect run.exit_code == 0 and run.stdout == """
-      To km 200 and home takes 205 L from the base, in 9 trips.
-      Figures with ~ are rounded, and can leave the tractor a little short. --exact gives the true ones.
-
-      Place        km  Shuttles to it  Holds at first  Is brought  Holds at last
-      depot 1   ~7.14               2               0         170              0
-      depot 2  ~71.43               1               0          45              0
-      goal        200               0               0           0              0
-
-      First put the reserve of 10 L in the tank.
-      Trip  Drive                        Take  Set out with  Burn  Leave  End with
-      1-2   base to depot 1 and back       90           100     5     85        10
-      3     base to depot 1                15            25   2.5      0      22.5
-      4     depot 1 to depot 2 and back  77.5           100    45     45        10
-      5     depot 1 to depot 2             90           100  22.5      0      77.5
-      6     depot 2 to goal              22.5           100    45      0        55
-      7     goal to depot 2                 0            55    45      0        10
-      8     depot 2 to depot 1           22.5          32.5  22.5      0        10
-      9     depot 1 to base               2.5          12.5   2.5      0        10
-
-      Fuel                     L
-      Drawn from the base    205
-      Drawn from caches        0
-      Burned                 195
-      Remaining in the tank   10
-
-      2000 km farther: no plan has at most 30000 loads on each leg. --max-loads allows more.
-
-      """
   })
 }
 
@@ -1139,26 +874,5 @@ test "doesn't go past the goal to burn the same" with scenarios {
       10 km farther: 0 L more from the base, and 6 trips in all.
 
       """
-  })
-}
-
-test "keep goal is one of the keep lines that there's a plan without" with scenarios {
-  with_tool(() => {
-    text = "capacity 120\ngoal 110\nstretch 0 200 1\nkeep goal 1\n"
-    expect run_command("- --max-loads 3", input: text) == refusal(
-      1,
-      "no plan has at most 3 loads on each leg. --max-loads allows more. "
-        + "There is a plan without the keep lines",
-    )
-  })
-}
-
-test "a cache's mistake comes before a keep line's, and those come lowest km first" with scenarios {
-  with_tool(() => {
-    in_zone = "capacity 100\ngoal 40\nstretch 0 200 1\nkeep 0 5\ncache 15 0\nforbid 10 20\n"
-    expect run_command("-", input: in_zone)
-      == refusal(2, "line 5: the cache is where depots are forbidden, from km 10 to 20")
-    at_base = "capacity 100\rgoal 40 # the camp\rstretch 0 200 1\r\nkeep 201 1\nkeep 0 5\n"
-    expect run_command("-", input: at_base) == refusal(2, "line 5: fuel can't be kept at the base")
   })
 }
