@@ -1,7 +1,7 @@
 import random
 import ./input
 import ./planner
-import ./sketch { Sketch, Span, random_sketch }
+import ./sketch { Sketch, Span, random_sketch, sketch_with_wide_zones }
 
 fn whole(number: Fraction) -> Int { "{number}".to_int() else panic("it's a whole number") }
 
@@ -43,26 +43,13 @@ test "a zone isn't blamed for what was too much to work out" {
   }
 }
 
-// A few wide zones, with small caches between them and a large one at the end.
-fn sketch_with_wide_zones(edit rng: random.Rng) -> Sketch {
-  load = 4 + rng.below(9)
-  var zones = List<Span>(), caches: List<Int> = [0]
-  for _ in 0..2 + rng.below(2) {
-    (from, width) = (caches.size - 1, load.ceil_div(2) + rng.below(load / 2))
-    zones.push(Span { from, to: from + width })
-    caches.grow_by(width - 1, 0)
-    for _ in 0..2 + rng.below(2 * load) {
-      caches.push(if rng.below(3) == 0 { rng.below(load) } else { 0 })
-    }
-  }
-
-  caches.push(rng.below(30 * load))
-  Sketch { load, goal: caches.size - 1 - rng.below(load), caches, zones, climb: 1 }
+fn each_kind_of_sketch(edit rng: random.Rng) -> Sketch {
+  if each(false, true) { sketch_with_wide_zones(edit rng) } else { random_sketch(edit rng) }
 }
 
 test "however little is worked out at first, the reason is true if the caches are within the limit" {
   var rng = random.new(each(0..1000))
-  drawn = if each(false, true) { sketch_with_wide_zones(edit rng) } else { random_sketch(edit rng) }
+  drawn = each_kind_of_sketch(edit rng)
   max_loads = drawn.caches.sum() / drawn.load + 1
   problem = planner.in_depths(input.parse(drawn.file()), max_loads)
   obstacle = find_obstacle(problem, quick_limit: 1, first_fineness: 1)
@@ -75,13 +62,7 @@ test "however little is worked out at first, the reason is true if the caches ar
 test "the reason is the true one where fuel is kept" {
   set_time_limit(120s)
   var rng = random.new(each(0..1000))
-  var drawn = if each(false, true) {
-    sketch_with_wide_zones(edit rng)
-  } else {
-    random_sketch(edit rng)
-  }
-
-  drawn.keep_some(edit rng)
+  drawn = each_kind_of_sketch(edit rng).keeping_some(edit rng)
   traverse = input.parse(drawn.file())
   _ = planner.best_plan(traverse, [1, 2, 40][rng.below(3)]) catch obstacle {
     check_reason(drawn, obstacle)

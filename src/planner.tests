@@ -5,7 +5,7 @@ import ./fraction { Fraction, larger }
 import ./helpers { number }
 import ./input
 import ./legs { Obstacle }
-import ./sketch { Sketch, random_sketch, reserve, sketch_with_choices }
+import ./sketch { Sketch, random_sketch, reserve, sketch_that_keeps_fuel, sketch_with_choices }
 
 test "the reserve is drawn once, and comes home" {
   plan = best_plan(input.parse("capacity 130\nreserve 10\ngoal 230\nstretch 0 230 0.5"), 100)
@@ -102,20 +102,15 @@ test "no plan draws less, where depots may go anywhere outside the zones" {
   compare_with_model(random_sketch(edit rng), each(1, 2, 3, 5, 40))
 }
 
-fn sketch_that_keeps_fuel(seed: Size) -> Sketch {
-  var rng = random.new(seed)
-  var drawn = random_sketch(edit rng)
-  drawn.keep_some(edit rng)
-  drawn
-}
-
 test "no plan draws less, where fuel is kept" {
   set_time_limit(120s)
-  compare_with_model(sketch_that_keeps_fuel(each(0..1000)), each(1, 2, 3, 5, 40))
+  var rng = random.new(each(0..1000))
+  compare_with_model(sketch_that_keeps_fuel(edit rng), each(1, 2, 3, 5, 40))
 }
 
 test "what's lacking is delivered, and no more" {
-  traverse = input.parse(sketch_that_keeps_fuel(each(0..2000)).file())
+  var rng = random.new(each(0..2000))
+  traverse = input.parse(sketch_that_keeps_fuel(edit rng).file())
   plan = best_plan(traverse, each(3, 30)) catch _ { return }
   expect plan.books.tank == plan.books.reserve
   for site, point in plan.points {
@@ -124,7 +119,8 @@ test "what's lacking is delivered, and no more" {
 }
 
 test "keeping fuel never saves any" {
-  traverse = input.parse(sketch_that_keeps_fuel(each(0..500)).file())
+  var rng = random.new(each(0..500))
+  traverse = input.parse(sketch_that_keeps_fuel(edit rng).file())
   expect is_no_dearer(traverse.keeping_none(), than: traverse)
 }
 
@@ -227,6 +223,12 @@ test "one more cache doesn't make the plan worse" {
   expect plan.trip_count() <= 163 and burned(plan).is_below(Fraction(1185))
 }
 
+test "a small cache at the goal doesn't make a large plan worse" {
+  lines = "goal 607\ncache 70 49924\ncache 110 3252\ncache 385 1228\ncache 452 407\n"
+    + "keep 232 6736\nkeep 478 77\n"
+  expect is_as_good(by_snowmobile(lines + "cache 580 2086"), by_snowmobile(lines))
+}
+
 // The plan needn't burn the very least, but it mustn't be wasteful.
 fn burns_little_more(plan: Plan, than: Fraction) -> Bool {
   not burned(plan).is_above(than.times(number("1.1")))
@@ -243,10 +245,4 @@ test "no way that draws as little burns much less, whichever caches it uses and 
   (plan, least) = (best_plan(input.parse(drawn.file()), 40), Fraction(drawn_litres + reserve))
   expect not plan.cost().is_above(least)
   if plan.cost() == least { expect burns_little_more(plan, than: Fraction(burn)) }
-}
-
-test "a small cache at the goal doesn't make a large plan worse" {
-  lines = "goal 607\ncache 70 49924\ncache 110 3252\ncache 385 1228\ncache 452 407\n"
-    + "keep 232 6736\nkeep 478 77\n"
-  expect is_as_good(by_snowmobile(lines + "cache 580 2086"), by_snowmobile(lines))
 }

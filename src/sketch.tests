@@ -37,6 +37,27 @@ pub fn random_sketch(edit rng: random.Rng) -> Sketch {
   sketch
 }
 
+pub fn sketch_that_keeps_fuel(edit rng: random.Rng) -> Sketch {
+  random_sketch(edit rng).keeping_some(edit rng)
+}
+
+// A few wide zones, with small caches between them and a large one at the end.
+pub fn sketch_with_wide_zones(edit rng: random.Rng) -> Sketch {
+  load = 4 + rng.below(9)
+  var zones = List<Span>(), caches: List<Int> = [0]
+  for _ in 0..2 + rng.below(2) {
+    (from, width) = (caches.size - 1, load.ceil_div(2) + rng.below(load / 2))
+    zones.push(Span { from, to: from + width })
+    caches.grow_by(width - 1, 0)
+    for _ in 0..2 + rng.below(2 * load) {
+      caches.push(if rng.below(3) == 0 { rng.below(load) } else { 0 })
+    }
+  }
+
+  caches.push(rng.below(30 * load))
+  Sketch { load, goal: caches.size - 1 - rng.below(load), caches, zones, climb: 1 }
+}
+
 // A cache near the base usually has fuel to spare, so many plans draw the same.
 pub fn sketch_with_choices(edit rng: random.Rng) -> Sketch {
   var sketch = random_sketch(edit rng)
@@ -44,18 +65,20 @@ pub fn sketch_with_choices(edit rng: random.Rng) -> Sketch {
     if not sketch.forbids(at, 1) { sketch.caches[at] = rng.below(20 * sketch.load) }
   }
 
-  if rng.below(4) > 0 { sketch.keep_some(edit rng) }
-  sketch
+  if rng.below(4) > 0 { sketch.keeping_some(edit rng) } else { sketch }
 }
 
 // Keeps fuel at a few points: some or all of a cache, or more than is there.
-pub fn Sketch.keep_some(edit self, edit rng: random.Rng) {
-  for at, cached in copy @caches {
+pub fn Sketch.keeping_some(self, edit rng: random.Rng) -> Sketch {
+  var kept = Map<Int, Int>()
+  for at, cached in @caches {
     odds = if cached > 0 or at == @goal { 3 } else { @caches.size }
     if at == 0 or @forbids(at, 1) or rng.below(odds) > 0 { continue }
     extra = 1 + rng.below([@load / 3, 3 * @load][rng.below(2)])
-    @kept[at] = [rng.below(cached + 1), cached, cached + extra, extra][rng.below(4)]
+    kept[at] = [rng.below(cached + 1), cached, cached + extra, extra][rng.below(4)]
   }
+
+  Sketch { ..self, kept }
 }
 
 // The goal, or the farthest point beyond it that lacks fuel.

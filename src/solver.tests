@@ -1,18 +1,11 @@
 import random
 import ./fraction { Fraction }
-import ./helpers { number }
-import ./input
-import ./legs { Ground, Leg, Obstacle }
-import ./planner
-import ./problem { Stock, cost_of }
+import ./helpers { number, open_ground, stock }
+import ./legs { Leg, Obstacle }
+import ./problem { cost_of }
 import ./search { World, random_world, world_that_keeps_fuel }
-import ./sketch { random_sketch }
 import ./walk { walk_back }
 import ./zones { Zone, Zones }
-
-fn open_ground(load: Int, goal: Fraction) -> Problem {
-  Problem { ground: Ground { load: Fraction(load), max_loads: 100, zones: Zones([]) }, goal }
-}
 
 // Shows each leg's end, and its number of loads.
 fn outline(legs: [Leg]) -> Text { legs.map(leg => "{leg.to}x{leg.loads}").join(" ") }
@@ -68,8 +61,6 @@ test "a goal may be in a zone, up to half a load from its edge" {
   expect outline(solve(with_zone(70, 10, 500)).outward) == "10x2 70x1"
   expect solve(with_zone(71, 10, 500)) fails Obstacle.too_wide(_)
 }
-
-fn stock(at: Int, amount: Int) -> Stock { Stock { at: Fraction(at), amount: Fraction(amount) } }
 
 fn with_cache(goal: Int, at: Int, amount: Int) -> Problem {
   Problem { ..open_ground(120, Fraction(goal)), stocks: [stock(at, amount)] }
@@ -214,35 +205,4 @@ test "the shortcuts find the nearest of the cheapest turns, as a plain walk from
   }
 
   expect (some(solve(problem).outward) catch _ { none }) == best
-}
-
-fn drawn_problem(seed: Size, max_loads: Int) -> Problem {
-  var rng = random.new(seed)
-  var drawn = random_sketch(edit rng)
-  if seed % 2 == 1 { drawn.keep_some(edit rng) }
-  planner.in_depths(input.parse(drawn.file()), max_loads)
-}
-
-test "a quick verdict is never wrong, at the lowest limit that has a plan or just below it" {
-  set_time_limit(120s)
-  seed = each(0..2000)
-  too_low = List
-    .filled_by(60, index => index + 1)
-    .partition_point(limit => best_outward_legs(drawn_problem(seed, limit)) is none)
-  for fineness in [1, 2, 5] {
-    if too_low > 0 {
-      expect quick_verdict(drawn_problem(seed, too_low), fineness) != true
-    }
-
-    if too_low < 60 {
-      expect quick_verdict(drawn_problem(seed, too_low + 1), fineness) != false
-    }
-  }
-}
-
-// 1/2 + 1/4 + … + 1/2,000,000 is 7.1963633…
-test "there's a quick verdict on a million loads, even if the limit is within 2% of that" {
-  var problem = open_ground(1, number("7.1963633"))
-  problem.ground.max_loads = each(1000, 980_000, 1_020_000, 4_000_000_000)
-  expect quick_verdict(problem) == (problem.ground.max_loads >= 1_000_000)
 }

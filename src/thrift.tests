@@ -1,9 +1,9 @@
 import random
+import ./helpers { open_ground, stock }
 import ./input
 import ./planner
 import ./sketch { reserve, sketch_with_choices }
 import ./solver
-import ./zones { Zones }
 
 test "a plan draws just what the solver's does, and is that plan unless it burns less" {
   var rng = random.new(each(0..3000))
@@ -23,9 +23,9 @@ test "a plan draws just what the solver's does, and is that plan unless it burns
 
 // A load is 100. Each stock is a depth and an amount.
 fn thriftiest(goal: Int, amounts: [(Int, Int)]) -> Solution {
-  ground = Ground { load: Fraction(100), max_loads: 1000, zones: Zones([]) }
-  stocks = amounts.map(((at, amount)) => Stock { at: Fraction(at), amount: Fraction(amount) })
-  problem = Problem { ground, goal: Fraction(goal), stocks }
+  var problem = open_ground(100, Fraction(goal))
+  problem.ground.max_loads = 1000
+  problem.stocks = amounts.map(((at, amount)) => stock(at, amount))
   burn_less(problem, solver.solve(problem))
 }
 

@@ -3,7 +3,7 @@ import random
 import server/scenarios { CommandResult, run_command }
 import /src/input
 import /src/main { ridge, with_tool }
-import /src/sketch { random_sketch }
+import /src/sketch { sketch_that_keeps_fuel }
 
 // All that a run gives, but for the lines on going farther.
 fn without_going_farther(run: CommandResult) -> CommandResult {
@@ -13,8 +13,7 @@ fn without_going_farther(run: CommandResult) -> CommandResult {
 
 test "keep goal prints just what the goal's km would, apart from going farther" with scenarios {
   var rng = random.new(each(0..200))
-  var drawn = random_sketch(edit rng)
-  drawn.keep_some(edit rng)
+  drawn = sketch_that_keeps_fuel(edit rng)
   (text, litres) = (drawn.file(), rng.below(3 * drawn.load))
   km = input.parse(text).goal_km
   command = ["- --max-loads 20", "- --max-loads 3 --exact"][rng.below(2)]
