@@ -1,4 +1,5 @@
 // Solves a traverse, and has the answer checked.
+import ./fraction { Fraction, smaller }
 import ./legs { Ground }
 import ./plan { Plan }
 import ./problem { Problem, Stock }
@@ -37,7 +38,9 @@ pub fn in_depths(traverse: Traverse, max_loads: Int) -> Problem {
 fn stocks(traverse: Traverse) -> List<Stock> {
   var amounts = Map.of(traverse.caches.all, cache => (cache.km, cache.litres))
   for kept in traverse.to_keep() {
-    amounts[kept.km] = traverse.caches.litres_at(kept.km).minus(traverse.to_keep_at(kept.km))
+    // If the camp has moved onto a store, the larger amount to keep is the one that counts.
+    edit usable = amounts.get_or_insert(kept.km, Fraction(0))
+    usable = smaller(usable, traverse.caches.litres_at(kept.km).minus(kept.litres))
   }
 
   var all = amounts.map((km, amount) => Stock { at: traverse.route.depth_at(km), amount })

@@ -44,8 +44,8 @@ pub fn Problem.turns(self) -> List<Fraction> {
 
 // Returns the base, and then the stocks.
 pub fn Problem.stops_as_far_as(self, turn: Fraction) -> List<Stock> {
-  [Stock { at: Fraction(0), amount: Fraction(0) }]
-    + @stocks.filter(stock => not stock.at.is_above(turn))
+  passed = @stocks.partition_point(stock => not stock.at.is_above(turn))
+  [Stock { at: Fraction(0), amount: Fraction(0) }] + @stocks[..passed]
 }
 
 // The legs are in the order that they're driven.

@@ -18,7 +18,7 @@ pub data Traverse {
 // A full load: the most that the tractor can burn or hand over before it has to take on more.
 pub fn Traverse.load(self) -> Fraction { @capacity.minus(@reserve) }
 
-// Whether a `keep` line of either kind asks for just that.
+// Whether a `keep` line of either kind asks for just this amount.
 pub spec fn Traverse.asks_for(self, amount: Amount) -> Bool {
   @kept.all.has(amount)
     or (@camp_fuel.top() > 0 and amount.km == @goal_km and amount.litres == @camp_fuel)

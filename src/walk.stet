@@ -58,8 +58,9 @@ pub fn Outlook.step_with_balance(self, stop: Stock, outward: Ground, balance: Fr
 pub fn outlook_from(stock: Stock, sets_out: Fraction, balance: Fraction) -> Outlook {
   brought_back = larger(balance, Fraction(0))
   if stock.lacks_fuel() {
-    needed = sets_out.plus(stock.lack().excess_over(brought_back))
-    return Outlook { at: stock.at, needed, spare: brought_back.excess_over(stock.lack()) }
+    lack = stock.lack()
+    needed = sets_out.plus(lack.excess_over(brought_back))
+    return Outlook { at: stock.at, needed, spare: brought_back.excess_over(lack) }
   }
 
   spare = brought_back.plus(stock.amount.excess_over(sets_out))
