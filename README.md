@@ -1,12 +1,21 @@
 # depots
 
-Works out where to lay fuel depots, and how many shuttle trips it takes, to get a tractor farther
-than one load of fuel will take it, and home again. It works backward from the goal in exact
-fractions, and prints the plan that draws the least fuel from the base.
+This command is for a quartermaster who has to get a tractor to a distant goal and home again, when
+it can't carry enough fuel for the journey. It works out where to leave fuel along the way, and prints
+the trip-by-trip plan that draws the least fuel from the base. It also says what going a little
+farther would cost.
+
+- The **base** is at km 0, and has all the fuel that's wanted. The journey from there is a **traverse**.
+- A **load** is the most fuel that the tractor can set out with, not counting its reserve.
+- A **depot** is a place where the plan leaves fuel, to be picked up later.
+- A **cache** is fuel that already lies along the route before the tractor starts.
+- A **leg** is the way from one stop to the next, such as from one depot to another.
+- A **shuttle** is a trip across a leg and back, which leaves fuel at the other end. Moving three
+  loads across a leg takes two shuttles, and then one trip that doesn't come back.
+- A **zone** is a part of the route where depots are forbidden.
 
 ## Running it
-Build it with `stet build`, which writes tmp/main. Describe the traverse in a file, in km and litres,
-as examples/ridge.txt does:
+Describe the traverse in a file, in km and litres. This is examples/ridge.txt:
 
     # From the coast to a drill site on the ridge.
     capacity 1200
@@ -21,7 +30,12 @@ as examples/ridge.txt does:
     cache 260 300        # left last season
     forbid 40 110        # crevasses
 
-Then `tmp/main examples/ridge.txt` prints:
+Build the program and run it, from the top of this project:
+
+    stet build
+    tmp/main examples/ridge.txt
+
+It prints:
 
     To km 720 and home takes 2968 L from the base, in 14 trips.
 
@@ -61,6 +75,7 @@ On each trip, take fuel where it starts, and leave fuel where it goes. "Set out 
 are all that the tractor is carrying, and a shuttle ends where it began. A row such as `1-3` is that
 many trips, and its figures are for each of them.
 
+### The file
 | Line | Meaning |
 |-|-|
 | `capacity LITRES` | The most that the tractor can carry, in its tank and in drums. |
@@ -75,40 +90,30 @@ many trips, and its figures are for each of them.
 Lines may come in any order, and `#` begins a comment. Write numbers as `12`, `1.25` or `4/3`. The
 file `-` is standard input.
 
+### Options
 | Option | Meaning |
 |-|-|
 | `--farther KM` | Prices a goal that's this much farther. It can be repeated. The default is 1 and 10. |
-| `--exact` | Prints fractions. Without it, a figure that begins with `~` is rounded to two places. Rounded figures can leave the tractor a little short, and a plan says so at the top if its places or trips have any. |
-| `--max-loads N` | Allows up to N loads across one leg between depots. The default is 1,000. It's no limit on trips (see below). Each further half load of distance takes about 2.7 times the fuel, so without a limit a slip of the keyboard could run forever. A plan that needs 10,000 loads takes minutes to work out. A goal that's far out of reach is refused at once, even at a limit of a million, but a refusal near the true number of loads may be as slow as the plan. |
+| `--exact` | Prints exact fractions, and doesn't round. |
+| `--max-loads N` | Allows up to N loads across one leg. The default is 1,000. |
 
-It exits with 0 if it printed a plan, 1 if there's no plan, and 2 if the file or an option is wrong.
+Without `--exact`, a figure that begins with `~` is rounded to two places. Rounded figures can leave
+the tractor a little short, and a plan says so at the top if its places or trips have any.
 
-## Which plan it chooses
-The least from the base comes first, however many trips that takes. On open ground, with no caches or
-fuel to keep, 1,000 loads is half a million trips. Caches can multiply that, even for a tiny saving
-at the base: one route with 60 large caches takes 15,707,597 trips at the default limit. To rule out
-using a cache, keep all of it, as in `cache 600 40000` with `keep 600 40000`.
+Loads are limited because each further half load of distance takes about 2.7 times the fuel, so a
+slip of the keyboard could otherwise run forever. A plan that needs 10,000 loads takes minutes to
+work out. A goal that's far out of reach is refused at once, even at a limit of a million, but a
+refusal near the true number of loads may be as slow as the plan.
 
-Among plans that draw that least, it prefers one that burns less:
-1. Working out from the base, it settles the most that each cache sends homeward. That's the number
-   of loads that burns least between the base and that cache. Whatever else is needed there is
-   brought from nearer caches, on the way out.
-2. It turns where the whole plan then burns least, which may be past the goal.
-3. Between plans that burn the same, it takes the nearer turn, and farther caches' fuel first. The
-   plan that turns soonest and uses farther caches' fuel first is only replaced by one that burns
-   less.
-
-The lines on going farther count the trips of plans that are chosen in the same way.
-
-This can miss the very least burn, so one more cache can still make a plan burn a little more:
-- It tries whole loads from a cache, or all that's there or is needed. A part load may be better.
-- A cache's number of loads is settled as if it had plenty. If it has less, it sends all that's of
-  use, though less still may be better.
-- Beyond 8 loads, or 8 places to turn, it tries 16, 32 and so on, and closes in on the best of those.
-- With more than 16 caches and a large plan, it settles only some of the smaller ones.
-
-In drawn traverses, about one in a hundred burned more than the best that a model found, and the
-worst seen in any trial burned 12% more. It compares litres, so less burn can mean more trips.
+### Exit codes
+| Code | Meaning |
+|-|-|
+| 0 | It printed a plan. If a farther goal has no plan, that goal's line says why. |
+| 1 | There's no plan, and the message says why. |
+| 2 | The file or an option is wrong. |
+| 101 | The output couldn't be written, as on a full disk, or the program stopped at a bug of its own. |
+| 102 | It ran out of memory. |
+| 141 | The output went to a pipe that closed early, as `head` does. |
 
 ## Keeping fuel
 A `keep` line supplies a camp, stocks a cache for next season, or protects emergency fuel. It may be
@@ -117,7 +122,7 @@ used. What's lacking is delivered, from the base or from any cache, and the trac
 goal if it must.
 
 The table of places then has a column "To keep", and a place that's neither the goal nor a cache is
-called a store. With `keep 260 200` and `keep 720 1000`, the plan for the ridge ends:
+called a store. Add `keep 260 200` and `keep 720 1000` to the ridge, and its plan ends:
 
     Fuel                          L
     Drawn from the base    ~8700.57
@@ -151,80 +156,71 @@ km 720. With `keep goal 2000`, the plan ends:
 - If the farther goal is inside a zone, the fuel can't be kept there. The line gives no price, and
   names the whole zone, whatever else is in the way.
 
+## Which plan it chooses
+Drawing the least from the base comes first, however many trips that takes, and however much it burns
+from the caches, whose fuel has been paid for. `--max-loads` is no limit on trips. On open ground,
+with no caches or fuel to keep, 1,000 loads is half a million trips. Caches can multiply that, even
+for a tiny saving at the base: one route with 60 large caches takes 15,707,597 trips at the default
+limit. To rule out using a cache, keep all of it, as in `cache 600 40000` with `keep 600 40000`.
+
+Among plans that draw that least, it prefers one that burns less:
+1. Working out from the base, it settles the most that each cache sends homeward. That's the number
+   of loads that burns least between the base and that cache. Whatever else is needed there is
+   brought from nearer caches, on the way out.
+2. It turns for home where the whole plan then burns least, which may be past the goal.
+3. Between plans that burn the same, it takes the nearer turn, and farther caches' fuel first. The
+   plan that turns soonest and uses farther caches' fuel first is only replaced by one that burns
+   less.
+
+The lines on going farther count the trips of plans that are chosen in the same way.
+
+This can miss the very least burn, so one more cache can still make a plan burn a little more:
+- It tries whole loads from a cache, or all that's there or is needed. A part load may be better.
+- A cache's number of loads is settled as if it had plenty. If it has less, it sends all that's of
+  use, though less still may be better.
+- Beyond 8 loads, or 8 places to turn, it tries 16, 32 and so on, and closes in on the best of those.
+- With more than 16 caches and a large plan, it settles only some of the smaller ones.
+
+In drawn traverses, about one in a hundred burned more than the best that a model found, and the
+worst seen in any trial burned 12% more. It compares litres, so less burn can mean more trips.
+
 ## How sure it is
-**Checked on every run.** The solver isn't proved. Instead, every trip that it proposes is driven
-through a ledger before anything is printed, and the figures come from that ledger. A plan that
-fails the check stops the program. A plan that's found to burn less replaces the solver's first only
-if it's checked to draw the same and burn less, by the solver's own sums.
+**Checked on every run.** The solver, which finds the plan, isn't proved. Instead, each of its trips
+is driven through a ledger, and the printed figures come from there. A plan that fails this check
+stops the program. A plan that burns less replaces the solver's first only if it draws the same, by
+the solver's own sums.
 
-**Proved,** of any plan that passes the check (`Plan.is_for` in src/plan.stet):
-- The tractor never carries more than the stated capacity, or dips into the stated reserve.
-- No trip takes more from a depot than was cached or left there by then, less what has been taken.
-  That holds for each trip in a row such as `1-3`.
-- No trip takes a place below what's to be kept there, or what it began with if that's less.
-- When the tractor is home, each place holds at least what's to be kept there.
-- Each trip starts where the one before it ended, with what that left in the tank, and burns what
-  the route's stretches say.
-- The rows, with their counts, add up to the fuel that's drawn, burned and left at each place. Fuel
-  drawn, from the base and the caches, equals fuel burned, delivered and remaining, exactly.
-- Each of the traverse's caches is counted once, at its own km, and there are no others.
-- No fuel is left inside a forbidden zone.
-- The tractor starts at km 0, gets at least as far as the goal, and ends at km 0.
+**Proved.** The ledger refuses no trip that keeps the rules, and in every plan that's printed:
+- The tractor gets to the goal and home, and never exceeds its capacity or dips into its reserve.
+- Each trip starts where the last one ended, with what was left, and burns what the stretches say.
+- No trip takes fuel before it's there, or leaves any in a zone. Each cache is counted just once.
+- No cached fuel that's to be kept is taken, and each place ends with at least what's to be kept.
+- The trips add up to the totals. Fuel drawn equals fuel burned, delivered and remaining, exactly.
 
-It's also proved that:
-- Only a plan that has passed the check for this traverse is put into the tables.
-- The ledger never refuses a trip that keeps the rules.
-- Once the file's lines have been read as numbers, and accepted:
-  - Each `stretch` line is in the route, with its rate.
-  - The whole of each `forbid` line is forbidden.
-  - The caches and the fuel to keep are just what the `cache` and `keep` lines give, with at most
-    one of each at any km. `keep goal` counts as giving the goal's km.
-- Every price for going farther is worked out from a plan that leaves at least the litres of
-  `keep goal` at the farther goal.
-- Moving the goal moves the fuel of `keep goal`, and no other. If it lands on another `keep` line,
-  the larger amount is to be kept there. The move is refused just when that fuel would land in a
-  zone. That the price includes the other `keep` lines is only tested.
-- Adding, subtracting, multiplying and dividing fractions are exact, and so is telling whether one
-  is below another.
+It's also proved that the `stretch`, `forbid`, `cache` and `keep` lines are all obeyed, once they've
+been read as numbers and accepted, and that each price for going farther comes from a plan that
+leaves the fuel of `keep goal` at the farther goal. The proofs are about the exact figures, before
+they're rounded and printed. They don't say that the program never crashes, or that it finishes.
 
-The rest of reading the file is only tested: that each line is found and its numbers are read
-rightly, that the capacity, the reserve and the goal are those in the file, that no more is
-forbidden than it says, and that a file is refused just when it has a mistake, such as a second
-`cache` or `keep` line at one km.
+**Only tested.**
+- The solver's plans pass the check, agree with its sums and keep to `--max-loads`. They deliver no
+  more than is lacking, and stop for it on the way out.
+- No plan draws less, and there's no plan when it says so, however quickly. This is compared with the
+  known answer for open ground, a full search of very small routes, and a model whose depots are
+  about 1/60 of a load apart, which could miss a smaller saving.
+- A plan burns little more than a model's best, where the two draw the same.
+- The reason given for no plan is the true one. Very large caches can blur it (NOTES.md, rule 11).
+- The file is read rightly, including its capacity, reserve and goal. No more is forbidden than it
+  says, and it's refused just when it has a mistake. `keep goal` acts as the goal's km would.
+- The printing, the rounding and its warning are right, as are "Shuttles to it", "Is brought" and
+  the costs of keeping fuel and going farther. Those prices include the other `keep` lines.
+- Hopeless traverses are refused at once, and many caches, or huge ones, don't hold up a plan.
 
-The proofs are about the exact figures, before they're rounded and printed. They don't say that the
-program never panics, or that it finishes.
+## Working on it
+NOTES.md has the rules that must always hold, and the smaller ones that this page leaves out. Check a
+change with `stet prove --thorough`, and then `stet test --thorough --scripts`.
 
-**Only tested:**
-- That the solver's plans pass the check, and keep to `--max-loads`.
-- That no more is delivered than is lacking, and that the tractor stops for it on the way out.
-- That no plan draws less, and that there's no plan when it says so. The solver is compared with
-  these, the first two both with and without fuel to keep:
-  - a search of every way to drive, in over a thousand small worlds with a few sites for depots,
-    with and without a tight limit on loads.
-  - a model that works forward from the base, on 1,000 drawn traverses at five limits each. It may
-    lay a depot at any point outside the zones, on a grid of about 1/60 of a load or finer, so it
-    could miss a saving that's too small for that grid.
-  - the known answer for open ground.
-- That a plan burns at most a tenth more than the best of a model, wherever the two draw the same,
-  among 2,000 drawn traverses. The model tries every turn and every whole litre from each cache.
-- That the ledger agrees with the solver's sums of what's drawn and burned, on 3,000 drawn traverses.
-- That a quick refusal never turns away a traverse that has a plan, on 2,000 drawn traverses at the
-  lowest limit that allows one, and against the known answer for a million loads.
-- That the reason given for there being no plan is the true one, and names the farthest zone that's
-  in the way, against that model on 4,000 drawn traverses, and 2,000 more with fuel to keep.
-  NOTES.md says how very large caches can blur it.
-- That `keep goal` prints just what the goal's km would, apart from going farther, and has the same
-  mistakes, on over 1,000 drawn files.
-- That a billion litres to keep, or a goal that's far out of reach, is refused at once, and
-  with the right reason.
-- That hundreds of small caches around a station take seconds, and not minutes.
-- That caches which aren't worth the way, and fuel that isn't needed, don't hold up a small plan.
-- That rounding never shows a place inside a zone, on 500 drawn traverses with places at the edges.
-- That a plan warns of rounding just when its places or trips have a `~`, on 500 more.
-- The printing and rounding, the columns "Shuttles to it" and "Is brought", and the costs of keeping
-  fuel and of going farther. test/follow_the_plan.py follows hundreds of printed plans with
-  arithmetic of its own, and compares each price for going farther with the plan for a file whose
-  goal and camp it has moved itself.
-
-NOTES.md has the rules that must always hold, and the smaller ones that this page leaves out.
+In src/, input.stet reads the file, planner.stet finds a plan and has it checked, what_if.stet prices
+the alternatives, and report.stet words it all. The header of solver.stet is a map of the method.
+Each module's tests lie beside it, and those of the whole command are in src/main.tests and
+src/command/. The header of test/timing.py says where a test of speed goes.
