@@ -132,7 +132,6 @@ pub proof fn no_place_is_short(plan: Plan, traverse: Traverse, kept: Amount) {
     (point, books, scale) = (plan.points[site], plan.books, plan.scale.value())
     prove point.is_true_to(traverse)
     prove not is_less(point.kept, kept.litres)
-    prove point.is_entered_as(books.sites[site], books.cached[site], scale)
     prove point.kept.equals(books.sites[site].kept.value(), scale)
     is_enough_for_less(books.stocks[site].value(), scale, point.kept, kept.litres)
   }
